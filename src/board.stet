@@ -1,0 +1,60 @@
+// A puzzle's statements, as the player has arranged them.
+import random
+import ./book { Puzzle }
+import ./checker
+import ./moves { Move, cards, is_well_nested }
+import ./scope { Line }
+
+pub type Board { pub readonly puzzle: Puzzle, pub readonly lines: List<Line> }
+  // Nothing adds, loses or changes a statement or a premise.
+  claim is_permutation(cards(@lines), cards(@puzzle.original))
+  claim is_well_nested(@lines)
+
+// Deals the statements in a random order below the premises, with no boxes.
+pub fn Board.deal(puzzle: Puzzle, edit rng: random.Rng) -> Board {
+  claim result.puzzle == puzzle and not checker.is_valid(result.lines, puzzle.goal)
+
+  flat = puzzle.original.map(line => unnested(line))
+  prove cards(flat) == cards(puzzle.original)
+  loop {
+    lines = shuffled_from(flat, flat.count(line => line.role is :premise), edit rng)
+    if not checker.is_complete(lines, puzzle.goal) { return Board { puzzle: copy puzzle, lines } }
+  }
+}
+
+fn shuffled_from(lines: [Line], first: Size, edit rng: random.Rng) -> List<Line> {
+  require first <= lines.size
+  claim is_permutation(result, lines) and is_permutation(cards(result), cards(lines))
+
+  var rest = copy lines[first..]
+  rng.shuffle(edit rest)
+  prove lines == lines[..first] + lines[first..]
+  prove is_permutation(lines[..first] + rest, lines)
+  proof permutation_map(lines[..first] + rest, lines, line => (line.formula, line.role is :premise))
+  lines[..first] + rest
+}
+
+fn unnested(line: Line) -> Line {
+  Line {
+    formula: line.formula,
+    role: if line.role is :premise { :premise } else { :step },
+    level: 0,
+  }
+}
+
+pub fn Board.is_won(self) -> Bool {
+  claim result == checker.is_valid(@lines, @puzzle.goal)
+
+  checker.is_complete(@lines, @puzzle.goal)
+}
+
+// Moves the line at `at`, and returns where it ends up.
+pub fn Board.move(edit self, at: Size, move: Move) -> Size {
+  require at < @lines.size
+  claim @puzzle == old @puzzle
+  claim if succeeds { result < @lines.size } else { @lines == old @lines }
+
+  moved = moves.apply(@lines, at, move)
+  @lines = moved.lines
+  moved.at
+}

@@ -1,0 +1,73 @@
+// One puzzle as it's being played: the board, the cursor and what can be undone.
+import random
+import ./board { Board }
+import ./book { Puzzle }
+import ./moves { Move }
+
+pub type Command = move(Move) | pick_up_or_drop | undo
+
+// The whole state is copied for each key, so past boards are shared.
+type Turn { board: Frozen<Board>, cursor: Size }
+
+pub type Game {
+  pub readonly board: Board,
+  pub readonly cursor: Size,
+  pub readonly is_holding: Bool = false,
+  // Why the latest command did nothing.
+  pub readonly refusal: Text? = none,
+  past: List<Turn> = [],
+}
+
+pub fn Game.new(puzzle: Puzzle, edit rng: random.Rng) -> Game {
+  board = Board.deal(puzzle, edit rng)
+  Game { board, cursor: board.lines.count(line => line.role is :premise) }
+}
+
+// Deals the same puzzle again. That can be undone, like a move.
+pub fn Game.redeal(edit self, edit rng: random.Rng) {
+  @past.push(@turn())
+  self = Game { ..Game.new(@board.puzzle, edit rng), past: @past }
+}
+
+// Once the puzzle is won, only the cursor moves.
+pub fn Game.play(edit self, command: Command) {
+  @refusal = none
+  match command {
+    :move(:up) if not @is_holding => if @cursor > 0 { @cursor -= 1 }
+    :move(:down) if not @is_holding => if @cursor + 1 < @board.lines.size { @cursor += 1 }
+    _ if @board.is_won() => {}
+    :move(move) => @move(move)
+    :pick_up_or_drop => @pick_up_or_drop()
+    :undo => @undo()
+  }
+}
+
+fn Game.turn(self) -> Turn { Turn { board: Frozen.of(@board), cursor: @cursor } }
+
+fn Game.move(edit self, move: Move) {
+  before = @turn()
+  @cursor = @board.move(@cursor, move) catch refusal {
+    @refusal = refusal.message
+    return
+  }
+
+  @past.push(before)
+  if @board.is_won() { @is_holding = false }
+}
+
+fn Game.pick_up_or_drop(edit self) {
+  if @board.lines[@cursor].role is :premise {
+    @refusal = moves.Refusal.premise.message
+  } else {
+    @is_holding = not @is_holding
+  }
+}
+
+fn Game.undo(edit self) {
+  turn = @past.pop() else {
+    @refusal = "There's nothing to undo."
+    return
+  }
+
+  (@board, @cursor, @is_holding) = (turn.board, turn.cursor, false)
+}

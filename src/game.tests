@@ -1,0 +1,68 @@
+import ./notation
+import ./solver { arranged, dealt, puzzle_named }
+
+test "every puzzle is dealt unsolved, and can be won" {
+  puzzle = book.puzzles[each(0..book.puzzles.size)]
+  seed = each(0..8)
+  expect not dealt(puzzle, seed).board.is_won()
+  expect arranged(puzzle, puzzle.original, seed).board.is_won()
+}
+
+test "an arrangement that differs from the original wins" {
+  other = notation.parse("""
+    given P ∧ Q
+    given Q → S
+    | assume R
+    | Q
+    | S
+    | R ∧ S
+    R → (R ∧ S)
+    """)
+  game = arranged(puzzle_named("Looking out"), other)
+  expect game.board.lines == other and game.board.is_won()
+}
+
+test "a proof that's won can't be disturbed" (commands: List<Command>) {
+  puzzle = puzzle_named("A first box")
+  var game = arranged(puzzle, puzzle.original)
+  for command in commands { game.play(command) }
+  expect game.board.lines == puzzle.original and not game.is_holding
+}
+
+test "the premises stay on top, and undo leads back to the deal" (
+  choice: u8,
+  seed: u8,
+  commands: List<Command>,
+) {
+  var game = dealt(book.puzzles[choice % book.puzzles.size], seed)
+  start = game.board
+  premises = start.lines.filter(line => line.role is :premise)
+  for command in commands {
+    game.play(command)
+    expect game.board.lines[..premises.size] == premises
+    expect game.cursor < game.board.lines.size
+  }
+
+  if game.board.is_won() { return }
+  for _ in commands { game.play(:undo) }
+  expect game.board == start
+}
+
+test "a new deal can be undone" {
+  var game = dealt(puzzle_named("Neighbors")), rng = random.new(1)
+  game.play(:move(:toggle_assumption))
+  before = game.board
+  game.redeal(edit rng)
+  expect game.board.lines.all(line => line.depth() == 0)
+  game.play(:undo)
+  expect game.board == before
+}
+
+test "a refusal is shown until the next command" {
+  var game = dealt(puzzle_named("Neighbors"))
+  game.play(:move(:up))
+  game.play(:pick_up_or_drop)
+  expect game.refusal == moves.Refusal.premise.message and not game.is_holding
+  game.play(:move(:down))
+  expect game.refusal is none
+}
