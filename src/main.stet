@@ -6,7 +6,7 @@ import io
 import screen_io { ScreenIo }
 import terminal
 import extra/term_ui as ui
-import ./formula { Formula }
+import ./app { App }
 import ./view
 
 // Order the statements of a proof, and nest them under assumptions, until every one follows.
@@ -16,10 +16,10 @@ data Options is cli.Cli {}
 const time_to_stop = 5s
 
 // Takes over the terminal, runs the view until it ends, and then puts the terminal back.
-fn run_on_screen(edit goal: Formula) -> ui.Ending {
+fn run_on_screen(edit app: App) -> ui.Ending {
   (ending, received) = terminal.full_screen(time_to_stop, screen => with ScreenIo = screen.io() {
-    ui.run(edit goal, (edit draft, edit provider) => with ui.View = edit provider {
-      view.show(draft)
+    ui.run(edit app, (edit draft, edit provider) => with ui.View = edit provider {
+      view.show(edit draft)
     })
   })
 
@@ -30,8 +30,8 @@ fn run_on_screen(edit goal: Formula) -> ui.Ending {
 
 fn main() -> u8 {
   _ = cli.read<Options>("nesting") catch e { return cli.report(e) }
-  var goal: Formula = :implies(:letter("P"), :letter("P"))
-  ending = run_on_screen(edit goal) catch e {
+  var app = App.new(Random.below(Int.max_value()))
+  ending = run_on_screen(edit app) catch e {
     return io.report(1, "nesting: can't use the terminal: {e}")
   }
 

@@ -55,3 +55,18 @@ pub fn arranged(puzzle: Puzzle, target: [Line], seed: Int = 0) -> Game {
   for command in commands_to_reach(game, target) { game.play(command) }
   game
 }
+
+table key_for(command: Command) -> Str {
+  :move(:up)                => "\x1b[A"
+  :move(:down)              => "\x1b[B"
+  :move(:into_box)          => "\x1b[C"
+  :move(:out_of_box)        => "\x1b[D"
+  :move(:toggle_assumption) => "a"
+  :pick_up_or_drop          => " "
+  :undo                     => "u"
+}
+
+// Returns what a terminal sends while a fresh deal is solved.
+pub fn winning_keys(game: Game) -> Text {
+  commands_to_reach(game, game.board.puzzle.original).map(command => key_for(command)).join("")
+}

@@ -1,9 +1,9 @@
-// What the screen shows, and what each key does.
+// Chooses the screen, and handles the keys that all the screens share.
 import extra/term_ui as ui
-import ./formula { Formula }
+import ./app { App }
+import ./play_view
 
-pub fn show(goal: Formula) {
-  ui.panel("Proof Step Nesting", height: :fill, () => ui.label("Goal: {goal}"))
-  if ui.is_pressed(:char('q'), help: "quit") { ui.quit() }
-  ui.key_help()
+pub fn show(edit app: App) {
+  ui.column(height: :fill, padding: (1, 0), () => play_view.show(edit app.game, edit app.rng))
+  if ui.is_pressed(:char('q')) { ui.quit() }
 }

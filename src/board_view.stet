@@ -1,0 +1,80 @@
+// Draws the proof that's being arranged, with what justifies each line.
+import extra/tui { Frame, Run, Style }
+import ./checker
+import ./game { Game }
+import ./layout
+import ./scope
+import ./styles
+import ./transcript
+
+// With room to spare, the reasons stay in their column while boxes come and go.
+const roomy_width = 44
+const columns_beside_statements = 34
+
+pub fn draw(edit frame: Frame, game: Game) {
+  lines = game.board.lines
+  width = (frame.columns - columns_beside_statements).clamp(0, roomy_width)
+  top = (game.cursor - frame.rows / 2).clamp(0, max(lines.size - frame.rows, 0))
+  focus = focus_of(game)
+
+  for at, row in layout.rows(lines, width) {
+    frame.put_row(0, at - top, [
+      Run { text: marker(game, at), style: styles.heading },
+      Run { text: "{layout.number(lines, at)} ", style: styles.muted },
+      Run { text: row.left, style: styles.box },
+      Run { text: row.statement, style: statement_style(game, focus, at) },
+      Run { text: row.right, style: styles.box },
+      verdict(game, at),
+    ])
+  }
+}
+
+// The earlier lines that the cursor's line relies on, and those that it can't see.
+data Focus { cited: List<Int>, hidden: List<Int> }
+
+fn focus_of(game: Game) -> Focus {
+  lines = game.board.lines
+  var focus = Focus { cited: [], hidden: [] }
+  sight = scope.sight_from(lines, game.cursor)
+  for earlier in 0..game.cursor {
+    if not sight.lines.has(earlier) { focus.hidden.push(earlier) }
+  }
+
+  if lines[game.cursor].role is :step and checker.find_reason(lines, game.cursor) is some(reason) {
+    for at in reason.citation.lines() { focus.cited.push(at) }
+    for box in reason.citation.boxes() { focus.cited.extend([box.first, box.last]) }
+  }
+
+  focus
+}
+
+// Marks the cursor's line, or all the lines that are being carried.
+fn marker(game: Game, at: Size) -> Str {
+  if game.is_holding and game.cursor <= at < scope.block_end(game.board.lines, game.cursor) {
+    return "↕ "
+  }
+
+  if at == game.cursor { "▸ " } else { "  " }
+}
+
+fn statement_style(game: Game, focus: Focus, at: Size) -> Style {
+  is_goal = game.board.lines[at].formula == game.board.puzzle.goal
+  usual = if is_goal { styles.goal } else { styles.plain }
+  if at == game.cursor {
+    return Style { ..(if game.is_holding { styles.warning } else { usual }), reverse: true }
+  }
+
+  Style { ..(if focus.cited.has(at) { styles.cited } else { usual }), dim: focus.hidden.has(at) }
+}
+
+fn verdict(game: Game, at: Size) -> Run {
+  lines = game.board.lines
+  reason = transcript.justification(lines, at)
+    else return Run { text: "  ✗ no rule", style: styles.bad }
+
+  if lines[at].role is :step {
+    Run { text: "  ✓ {reason}", style: styles.good }
+  } else {
+    Run { text: "    {reason}", style: styles.muted }
+  }
+}

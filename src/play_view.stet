@@ -1,0 +1,82 @@
+// The screen on which a puzzle is played, and its keys.
+import random
+import extra/term_ui as ui
+import extra/tui { Key, Run }
+import ./board_view
+import ./checker
+import ./game { Command, Game }
+import ./styles
+
+const bindings: List<(Key, Command)> = [
+  (:up, :move(:up)),
+  (:char('k'), :move(:up)),
+  (:down, :move(:down)),
+  (:char('j'), :move(:down)),
+  (:left, :move(:out_of_box)),
+  (:char('h'), :move(:out_of_box)),
+  (:right, :move(:into_box)),
+  (:char('l'), :move(:into_box)),
+  (:char('a'), :move(:toggle_assumption)),
+  (:char(' '), :pick_up_or_drop),
+  (:char('u'), :undo),
+]
+
+pub fn show(edit game: Game, edit rng: random.Rng) {
+  for (key, command) in bindings {
+    if ui.is_pressed(key) { game.play(command) }
+  }
+
+  if ui.is_pressed(:char('r')) { game.redeal(edit rng) }
+
+  header(game)
+  ui.canvas((edit frame) => board_view.draw(edit frame, game))
+  ui.separator()
+  ui.column(height: :fixed(3), () => status(game))
+  hints(game)
+}
+
+fn header(game: Game) {
+  puzzle = game.board.puzzle
+  ui.row(() => {
+    ui.label(puzzle.title, style: styles.heading, width: :fill)
+    ui.label(progress(game), style: styles.muted)
+  })
+
+  ui.styled_text([Run { text: "Goal: " }, Run { text: puzzle.goal.text(), style: styles.goal }])
+  ui.text(puzzle.tip, style: styles.muted)
+  ui.separator()
+}
+
+fn progress(game: Game) -> Text {
+  var left = 0
+  for at in 0..game.board.lines.size {
+    if not checker.is_justified(game.board.lines, at) { left += 1 }
+  }
+
+  if left == 0 { "every line follows" } else { "{left.with_noun("line", "lines")} to justify" }
+}
+
+fn status(game: Game) {
+  if game.board.is_won() {
+    ui.text("Proved! ∎", style: tui.Style { ..styles.good, bold: true })
+  }
+
+  if game.refusal is some(refusal) { ui.text(refusal, style: styles.warning) }
+}
+
+fn hints(game: Game) {
+  if game.board.is_won() {
+    styles.key_hints([("↑↓", "read the lines")])
+    styles.key_hints([("r", "deal again"), ("q", "quit")])
+    return
+  }
+
+  styles.key_hints([
+    ("↑↓", if game.is_holding { "carry " } else { "choose" }),
+    ("space", if game.is_holding { "put down" } else { "pick up " }),
+    ("a", "assume"),
+    ("→", "into box"),
+    ("←", "out of box"),
+  ])
+  styles.key_hints([("u", "undo"), ("r", "deal again"), ("q", "quit")])
+}

@@ -1,0 +1,64 @@
+import extra/tui { Frame }
+import ./notation
+import ./solver { arranged, dealt, puzzle_named, winning_keys }
+import ./book
+
+fn after_keys(take start: Game, keys: Str, size: (Int, Int) = (80, 24)) -> Frame {
+  var game = start, rng = random.new(0), session = ui.Session.new(size)
+  session.send_keys(keys)
+  session.render((edit provider) => with ui.View = edit provider { show(edit game, edit rng) })
+}
+
+// The cursor is on the last line, which uses an assumption whose box has ended.
+fn leaky() -> Game {
+  arranged(
+    puzzle_named("A first box"),
+    notation.parse("""
+      given P → Q
+      given Q → R
+      | assume P
+      | Q
+      P → R
+      R
+      """),
+  )
+}
+
+test "every puzzle is won by its keys, and fits on an ordinary terminal" {
+  game = dealt(book.puzzles[each(0..book.puzzles.size)])
+  screen = after_keys(game, winning_keys(game)).text()
+  expect screen.contains("Proved!")
+  expect screen.count("✓") + screen.count("  assumption") + screen.count("  premise")
+    == game.board.lines.size
+}
+
+test "each line shows its boxes and its reason" {
+  expect after_keys(leaky(), "", (50, 24)).text().lines().map(row => row.trim_end())[5..11] == [
+    "  1  P → Q              premise",
+    "  2  Q → R              premise",
+    "  3 ┌─ P ──────────┐    assumption",
+    "  4 └─ Q ──────────┘  ✓ → elim 1, 3",
+    "  5  P → R            ✗ no rule",
+    "▸ 6  R                ✗ no rule",
+  ]
+}
+
+test "lines that the cursor can't see are dimmed" {
+  runs = after_keys(leaky(), "").runs().flat_map(row => row)
+  dimmed = runs.filter(run => run.style.dim).map(run => run.text)
+  expect dimmed.has(" P ") and dimmed.has(" Q ") and not dimmed.any(text => text.contains("Q → R"))
+}
+
+test "all of a box is marked while it's carried" {
+  expect after_keys(leaky(), "kkk ").text().count("↕") == 2
+}
+
+test "a short terminal scrolls to the cursor" {
+  game = dealt(puzzle_named("De Morgan's last law"))
+  expect after_keys(game, "j".repeat(20), (80, 14)).text().contains("▸ 13")
+  expect after_keys(game, "k".repeat(20), (80, 14)).text().contains("▸  1")
+}
+
+test "a refused move says why" {
+  expect after_keys(leaky(), "l").text().contains("No box ends just above this line.")
+}
