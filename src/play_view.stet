@@ -1,9 +1,10 @@
 // The screen on which a puzzle is played, and its keys.
 import random
 import extra/term_ui as ui
-import extra/tui { Key, Run }
+import extra/tui { Key, Run, Style }
 import ./board_view
 import ./checker
+import ./explain
 import ./game { Command, Game }
 import ./styles
 
@@ -47,21 +48,34 @@ fn header(game: Game) {
   ui.separator()
 }
 
-fn progress(game: Game) -> Text {
-  var left = 0
+fn unjustified_count(game: Game) -> Int {
+  var count = 0
   for at in 0..game.board.lines.size {
-    if not checker.is_justified(game.board.lines, at) { left += 1 }
+    if not checker.is_justified(game.board.lines, at) { count += 1 }
   }
 
+  count
+}
+
+fn progress(game: Game) -> Text {
+  left = unjustified_count(game)
   if left == 0 { "every line follows" } else { "{left.with_noun("line", "lines")} to justify" }
 }
 
 fn status(game: Game) {
+  if game.refusal is some(refusal) { return ui.text(refusal, style: styles.warning) }
+
   if game.board.is_won() {
-    ui.text("Proved! ∎", style: tui.Style { ..styles.good, bold: true })
+    ui.text("Proved! ∎", style: Style { ..styles.good, bold: true })
+  } else if unjustified_count(game) == 0 {
+    ui.text(
+      "Every line follows, but the goal has to stand outside every box.",
+      style: styles.warning,
+    )
   }
 
-  if game.refusal is some(refusal) { ui.text(refusal, style: styles.warning) }
+  explanation = explain.line(game.board.lines, game.cursor)
+  ui.text(explanation.text, style: if explanation.is_misuse { styles.bad } else { styles.plain })
 }
 
 fn hints(game: Game) {

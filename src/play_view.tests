@@ -62,3 +62,23 @@ test "a short terminal scrolls to the cursor" {
 test "a refused move says why" {
   expect after_keys(leaky(), "l").text().contains("No box ends just above this line.")
 }
+
+test "the cursor's line is explained" {
+  expect after_keys(leaky(), "").text().contains("but line 3 is the assumption P")
+}
+
+test "assuming everything doesn't win, and the screen says why" {
+  screen = after_keys(dealt(puzzle_named("Swap the halves")), "ajaja").text()
+  expect screen.contains("the goal has to stand outside every box")
+    and not screen.contains("Proved")
+}
+
+test "any play can be drawn at any size" (choice: u8, commands: List<Command>, size: (u8, u8)) {
+  var game = dealt(book.puzzles[choice % book.puzzles.size])
+  for command in commands {
+    game.play(command)
+    expect not explain.line(game.board.lines, game.cursor).text.is_empty()
+  }
+
+  expect after_keys(game, "", (size.0, size.1)).rows == size.1
+}

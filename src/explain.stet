@@ -1,0 +1,69 @@
+// Says in words why a line follows, or why it doesn't.
+import ./checker
+import ./formula { Formula }
+import ./scope { Line, block_end }
+
+// `is_misuse` marks the mistake that this game is about: relying on a box's insides after its end.
+pub data Explanation { text: Text, is_misuse: Bool = false }
+
+pub fn line(lines: [Line], at: Size) -> Explanation {
+  match lines[at].role {
+    :premise => Explanation { text: "A premise is given. Every line can rely on it." }
+    :assumption => Explanation { text: assumption(lines, at) }
+    :step => step(lines, at)
+  }
+}
+
+fn assumption(lines: [Line], at: Size) -> Text {
+  last = block_end(lines, at) - 1
+  extent = "{lines[at].formula} is assumed only to the end of its box, at line {last + 1}."
+  if lines[last].depth() > lines[at].depth() {
+    return "{extent} That line is in an inner box, so this box concludes nothing yet."
+  }
+
+  "{extent} As a whole, the box says that it leads to {lines[last].formula}."
+}
+
+fn step(lines: [Line], at: Size) -> Explanation {
+  if checker.find_reason(lines, at) is some(reason) {
+    return Explanation { text: "This follows by {reason}. {reason.rule.pattern}" }
+  }
+
+  if misuse(lines, at) is some(text) { return Explanation { text, is_misuse: true } }
+  Explanation {
+    text: "No single rule gives this from what it can see. {advice(lines[at].formula)}",
+  }
+}
+
+// Searches again as if no box had ended, to find the reason that the player may have had in mind.
+fn misuse(lines: [Line], at: Size) -> Text? {
+  sight = scope.sight_from(lines, at)
+  var careless = copy sight
+  for earlier in reverse 0..at { careless.lines.push_unique(earlier) }
+
+  reason = try checker.search(lines, careless, lines[at].formula)
+  hidden = try reason.citation.lines().first_where(cited => not sight.lines.has(cited))
+  opening = innermost_assumption(lines, hidden)
+  relation = if hidden == opening { "is" } else { "is under" }
+  "{reason} would give this, but line {hidden + 1} {relation} the assumption "
+    + "{lines[opening].formula}, whose box ended at line {block_end(lines, opening)}."
+}
+
+fn innermost_assumption(lines: [Line], at: Size) -> Size {
+  lines[..at + 1].find_last_where(line => {
+    line.role is :assumption and line.depth() == lines[at].depth()
+  }) else panic("only a line in a box can be out of sight")
+}
+
+// Names the rule that builds a statement of this shape. It may come from an elim rule instead.
+fn advice(wanted: Formula) -> Text {
+  match wanted {
+    :letter(_) => "It may come out of a longer statement, or be an assumption."
+    :contradiction => "One way to get it is from a statement and its denial."
+    :negation(inner) => "One way to get it is from a box that assumes {inner} and ends with ⊥."
+    :both(left, right) => "One way to get it is from both {left} and {right}."
+    :either(left, right) => "One way to get it is from either {left} or {right}."
+    :implies(left, right) =>
+      "One way to get it is from a box that assumes {left} and ends with {right}."
+  }
+}
