@@ -1,12 +1,57 @@
 // The whole program's state. This module knows nothing about the terminal.
 import random
 import ./book
-import ./game { Game }
+import ./game { Command, Game }
 
-pub data App { game: Game, rng: random.Rng }
+pub type App {
+  // The puzzle that's chosen in the menu, or being played.
+  pub readonly selected: Size = 0,
+  pub readonly is_playing: Bool = false,
+  pub is_showing_rules: Bool = false,
+  // A puzzle stays as it was left, so that going to the menu loses nothing.
+  games: Map<Size, Game> = Map(),
+  rng: random.Rng,
+}
 
-pub fn App.new(seed: Int) -> App {
-  var rng = random.new(seed)
-  game = Game.new(book.puzzles[0], edit rng)
-  App { game, rng }
+pub fn App.new(seed: Int) -> App { App { rng: random.new(seed) } }
+
+pub fn App.select(edit self, index: Size) {
+  require index < book.puzzles.size
+
+  @selected = index
+}
+
+pub fn App.open_selected(edit self) {
+  @resume(@games.get(@selected) else Game.new(book.puzzles[@selected], edit @rng))
+}
+
+// Plays on from this game, as the selected puzzle's.
+pub fn App.resume(edit self, take game: Game) {
+  @games[@selected] = game
+  @is_playing = true
+}
+
+// After the last puzzle, this goes back to the menu.
+pub fn App.open_next(edit self) {
+  if @selected + 1 == book.puzzles.size { return @open_menu() }
+  @selected += 1
+  @open_selected()
+}
+
+pub fn App.open_menu(edit self) { @is_playing = false }
+
+pub fn App.game(self) -> read Game { @games.get(@selected) else panic("no puzzle is open") }
+
+pub fn App.play(edit self, command: Command) {
+  edit game = @games.get(@selected) else panic("no puzzle is open")
+  game.play(command)
+}
+
+pub fn App.redeal(edit self) {
+  edit game = @games.get(@selected) else panic("no puzzle is open")
+  game.redeal(edit @rng)
+}
+
+pub fn App.is_solved(self, index: Size) -> Bool {
+  @games.get(index) is some(game) and game.board.is_won()
 }

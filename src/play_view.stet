@@ -1,7 +1,7 @@
 // The screen on which a puzzle is played, and its keys.
-import random
 import extra/term_ui as ui
 import extra/tui { Key, Run, Style }
+import ./app { App }
 import ./board_view
 import ./checker
 import ./explain
@@ -22,13 +22,19 @@ const bindings: List<(Key, Command)> = [
   (:char('u'), :undo),
 ]
 
-pub fn show(edit game: Game, edit rng: random.Rng) {
+pub fn show(edit app: App) {
+  draw(app.game())
+
   for (key, command) in bindings {
-    if ui.is_pressed(key) { game.play(command) }
+    if ui.is_pressed(key) { app.play(command) }
   }
 
-  if ui.is_pressed(:char('r')) { game.redeal(edit rng) }
+  if ui.is_pressed(:char('r')) { app.redeal() }
+  if ui.is_pressed(:escape) { app.open_menu() }
+  if ui.is_pressed(:enter) and app.game().board.is_won() { app.open_next() }
+}
 
+fn draw(game: Game) {
   header(game)
   ui.canvas((edit frame) => board_view.draw(edit frame, game))
   ui.separator()
@@ -80,8 +86,8 @@ fn status(game: Game) {
 
 fn hints(game: Game) {
   if game.board.is_won() {
-    styles.key_hints([("↑↓", "read the lines")])
-    styles.key_hints([("r", "deal again"), ("q", "quit")])
+    styles.key_hints([("enter", "next puzzle"), ("↑↓", "read the lines")])
+    styles.key_hints([("r", "deal again"), ("?", "rules"), ("esc", "menu"), ("q", "quit")])
     return
   }
 
@@ -92,5 +98,11 @@ fn hints(game: Game) {
     ("→", "into box"),
     ("←", "out of box"),
   ])
-  styles.key_hints([("u", "undo"), ("r", "deal again"), ("q", "quit")])
+  styles.key_hints([
+    ("u", "undo"),
+    ("r", "deal again"),
+    ("?", "rules"),
+    ("esc", "menu"),
+    ("q", "quit"),
+  ])
 }

@@ -3,10 +3,11 @@ import ./notation
 import ./solver { arranged, dealt, puzzle_named, winning_keys }
 import ./book
 
-fn after_keys(take start: Game, keys: Str, size: (Int, Int) = (80, 24)) -> Frame {
-  var game = start, rng = random.new(0), session = ui.Session.new(size)
+fn after_keys(game: Game, keys: Str, size: (Int, Int) = (80, 24)) -> Frame {
+  var app = App.new(0), session = ui.Session.new(size)
+  app.resume(game)
   session.send_keys(keys)
-  session.render((edit provider) => with ui.View = edit provider { show(edit game, edit rng) })
+  session.render((edit provider) => with ui.View = edit provider { show(edit app) })
 }
 
 // The cursor is on the last line, which uses an assumption whose box has ended.

@@ -1,9 +1,16 @@
 // Chooses the screen, and handles the keys that all the screens share.
 import extra/term_ui as ui
 import ./app { App }
+import ./menu_view
 import ./play_view
+import ./rules_view
 
 pub fn show(edit app: App) {
-  ui.column(height: :fill, padding: (1, 0), () => play_view.show(edit app.game, edit app.rng))
+  ui.column(height: :fill, padding: (1, 0), () => {
+    if app.is_showing_rules { return rules_view.show(edit app) }
+    if app.is_playing { play_view.show(edit app) } else { menu_view.show(edit app) }
+    if ui.is_pressed(:char('?')) { app.is_showing_rules = true }
+  })
+
   if ui.is_pressed(:char('q')) { ui.quit() }
 }

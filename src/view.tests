@@ -1,0 +1,61 @@
+import ./book
+import ./solver
+
+const escape = "\x1b"
+
+// A Session runs the view with no terminal.
+data Player { app: App, session: ui.Session }
+
+fn Player.new() -> Player {
+  Player { app: App.new(0), session: ui.Session.new((80, 24)) }
+}
+
+// Returns the text on the screen after these keys.
+fn Player.press(edit self, keys: Str) -> Text {
+  @session.send_keys(keys)
+  @session.render((edit provider) => with ui.View = edit provider { show(edit @app) }).text()
+}
+
+fn Player.win(edit self) -> Text { @press(solver.winning_keys(@app.game())) }
+
+test "the menu lists what each puzzle proves" {
+  var player = Player.new()
+  expect player.press("").contains("3 A first box           P → Q, Q → R ⊢ P → R")
+  expect player.press("j\x1b[B\r").contains("Goal: P → R")
+}
+
+test "Enter leads through the whole book, and back to the menu" {
+  var player = Player.new()
+  for puzzle in book.puzzles {
+    expect player.press("\r").contains(puzzle.title)
+    expect player.win().contains("Proved!")
+  }
+
+  expect player.press("\r").contains("{book.puzzles.size} of {book.puzzles.size} proved")
+}
+
+test "a puzzle is as it was left after the menu or the rules" {
+  var player = Player.new()
+  before = player.press("jj\rajl")
+  expect player.press(escape).contains("0 of")
+  expect player.press("\r") == before
+  rules = player.press("?")
+  expect rules.contains("∧ intro") and rules.contains("repeat")
+  expect player.press("a") == rules and player.press(escape) == before
+}
+
+test "q quits from every screen" {
+  var player = Player.new()
+  _ = player.press(each("q", "\rq", "?q"))
+  expect player.session.has_quit()
+}
+
+test "no keys break a screen" (choices: List<u8>) {
+  var player = Player.new()
+  _ = player.press("")
+  for choice in choices {
+    events = player.session.active_events()
+    player.session.send_event(events[choice % events.size])
+    expect player.press("").contains("quit")
+  }
+}
