@@ -1,0 +1,89 @@
+// The folder of completed proofs. Each is a text file, such as contraposition-1.txt, and those
+// files are the only record of which puzzles have been solved.
+import io
+import ./board { Board }
+import ./book { Puzzle }
+import ./checker
+import ./transcript
+
+pub data Finished { stem: Text, text: Text }
+
+pub type Archive {
+  folder: Path,
+  solved_stems: Set<Text>,
+  // The file that holds each puzzle's latest proof from this run, once that's saved.
+  latest_files: Map<Text, Text> = Map(),
+  pub readonly unsaved: List<Finished> = [],
+  // Why the proofs in `unsaved` are still there.
+  pub readonly problem: Text? = none,
+}
+
+// The folder isn't made until there's a proof to put in it.
+pub fn Archive.open(folder: Path) -> Archive {
+  names = io.list_names(folder) catch io.Error { reason: :missing, .. } { [] }
+  Archive { folder, solved_stems: Set.of(names.filter_map(name => stem_of_file(name))) }
+}
+
+pub fn Archive.has_solved(self, puzzle: Puzzle) -> Bool { @solved_stems.has(stem_of(puzzle)) }
+
+pub fn Archive.latest_file(self, puzzle: Puzzle) -> Text? {
+  name = try @latest_files.get(stem_of(puzzle))
+  "{@folder.display()}/{name}"
+}
+
+pub fn Archive.add(edit self, board: Board) {
+  proved require checker.is_valid(board.lines, board.puzzle.goal)
+
+  stem = stem_of(board.puzzle)
+  text = transcript.write(board.puzzle.title, board.puzzle.goal, board.lines)
+  @solved_stems.add(stem)
+  _ = @latest_files.swap_remove(stem)
+  @unsaved.push_unique(Finished { stem, text })
+  @save_pending()
+}
+
+// A proof that can't be saved is kept for the next try.
+pub fn Archive.save_pending(edit self) {
+  while @unsaved.first() is some(finished) {
+    @latest_files[finished.stem] = save(@folder, finished) catch e {
+      @problem = "{e}"
+      return
+    }
+
+    _ = @unsaved.remove(0)
+  }
+
+  @problem = none
+}
+
+// Saves the proof under the first free number, unless it's already there, and returns its name.
+fn save(folder: Path, finished: Finished) -> Text {
+  io.make_folders(folder)
+  var number = 0
+  loop {
+    number += 1
+    name = "{finished.stem}-{number}.txt"
+    path: Path = "{folder}/{name}"
+    io.save_new(path, finished.text) catch io.Error { reason: :exists, .. } {
+      if not is_copy_at(path, finished.text) { continue }
+    }
+
+    return name
+  }
+}
+
+// A file that can't be read is no proof of a copy, and at worst the proof is then saved twice.
+fn is_copy_at(path: Path, text: Str) -> Bool {
+  (io.read_text(path, max_bytes: text.size) == text) catch _ { false }
+}
+
+// Turns "Peirce's law" into "peirces-law".
+fn stem_of(puzzle: Puzzle) -> Text {
+  puzzle.title.lower_ascii().replace("'", "").replace(" ", "-")
+}
+
+fn stem_of_file(name: Str) -> Text? {
+  (stem, number) = (try name.strip_suffix(".txt")).cut_last('-')
+  _ = try (try number).parse_digits(10)
+  stem
+}

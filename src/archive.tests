@@ -1,0 +1,96 @@
+import sim
+import system { FakeDisk }
+import tasks
+import ./book
+import ./notation
+import ./solver { arranged, puzzle_named }
+
+with Fs, Disk, FileInfo, FileControl = FakeDisk.new()
+
+const first_text = """
+  Swap the halves
+  Goal: Q ∧ P
+
+  1   P ∧ Q   premise
+  2   P       ∧ elim 1
+  3   Q       ∧ elim 1
+  4   Q ∧ P   ∧ intro 3, 2
+
+  """
+
+fn won(rows: Str) -> Board {
+  arranged(book.puzzles[0], notation.parse(rows), seed: 1).board
+}
+
+fn first_proof() -> Board { won("given P ∧ Q\nP\nQ\nQ ∧ P") }
+
+fn second_proof() -> Board { won("given P ∧ Q\nQ\nP\nQ ∧ P") }
+
+test "a proof is saved, and a later run knows that its puzzle is solved" {
+  var archive = Archive.open("done")
+  expect not archive.has_solved(book.puzzles[0]) and not io.exists("done")
+  archive.add(first_proof())
+  expect archive.latest_file(book.puzzles[0]) == "done/swap-the-halves-1.txt"
+  expect io.read_text("done/swap-the-halves-1.txt") == first_text
+
+  later = Archive.open("done")
+  expect later.has_solved(book.puzzles[0]) and not later.has_solved(book.puzzles[1])
+}
+
+test "a different proof gets a file of its own, and the same proof doesn't" {
+  var archive = Archive.open("done")
+  for board in [first_proof(), second_proof(), first_proof()] { archive.add(board) }
+  expect io.list_names("done") == ["swap-the-halves-1.txt", "swap-the-halves-2.txt"]
+  expect io.read_text("done/swap-the-halves-1.txt") == first_text
+  expect archive.latest_file(book.puzzles[0]) == "done/swap-the-halves-1.txt"
+}
+
+test "whatever already has the name is left alone" {
+  io.make_folders("done/swap-the-halves-1.txt")
+  io.save("done/swap-the-halves-2.txt", first_text + "My notes")
+  var archive = Archive.open("done")
+  archive.add(first_proof())
+  expect io.read_text("done/swap-the-halves-2.txt") == first_text + "My notes"
+  expect io.read_text("done/swap-the-halves-3.txt") == first_text
+}
+
+test "proofs wait while the disk is full" {
+  var archive = Archive.open("done")
+  Fs.free_bytes = 0
+  archive.add(first_proof())
+  archive.add(second_proof())
+  expect archive.unsaved.size == 2 and archive.problem is not none
+  expect archive.latest_file(book.puzzles[0]) is none
+
+  Fs.free_bytes = 10_000
+  archive.save_pending()
+  expect archive.unsaved.is_empty() and archive.problem is none
+  expect archive.latest_file(book.puzzles[0]) == "done/swap-the-halves-2.txt"
+}
+
+test "two players who save at once both keep their proofs, or are told" {
+  boards = [first_proof(), second_proof()]
+  told = simulate(() => tasks.map(boards, board => {
+    var archive = Archive { folder: "done", solved_stems: Set() }
+    archive.add(board)
+    archive.problem is not none
+  }))
+
+  Disk.restart(Sim.below(9))
+  names = io.list_names("done") catch io.Error { reason: :missing, .. } { [] }
+  texts =
+    names.filter(name => stem_of_file(name) is not none).map(name => io.read_text("done/{name}"))
+  wanted = boards.map(board => transcript.write(board.puzzle.title, board.puzzle.goal, board.lines))
+  for player, text in wanted { expect told[player] or texts.has(text) }
+  expect texts.all(text => wanted.has(text))
+}
+
+test "every puzzle has a plain file name of its own" {
+  stems = book.puzzles.map(puzzle => stem_of(puzzle))
+  expect Set.of(stems).size == stems.size
+  expect stems.all(stem => stem.bytes.all(byte => byte is 'a'..='z' | '-'))
+  expect stem_of(puzzle_named("Peirce's law")) == "peirces-law"
+}
+
+expect stem_of_file("a-first-box-12.txt") == "a-first-box"
+expect stem_of_file(each("a-first-box.txt", "notes.txt", "a-first-box-1.txt.tmp")) is none
