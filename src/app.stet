@@ -1,5 +1,6 @@
 // The whole program's state. This module knows nothing about the terminal.
 import random
+import ./archive { Archive }
 import ./book
 import ./game { Command, Game }
 
@@ -8,12 +9,13 @@ pub type App {
   pub readonly selected: Size = 0,
   pub readonly is_playing: Bool = false,
   pub is_showing_rules: Bool = false,
+  pub archive: Archive,
   // A puzzle stays as it was left, so that going to the menu loses nothing.
   games: Map<Size, Game> = Map(),
   rng: random.Rng,
 }
 
-pub fn App.new(seed: Int) -> App { App { rng: random.new(seed) } }
+pub fn App.new(seed: Int, take archive: Archive) -> App { App { archive, rng: random.new(seed) } }
 
 pub fn App.select(edit self, index: Size) {
   require index < book.puzzles.size
@@ -44,14 +46,12 @@ pub fn App.game(self) -> read Game { @games.get(@selected) else panic("no puzzle
 
 pub fn App.play(edit self, command: Command) {
   edit game = @games.get(@selected) else panic("no puzzle is open")
+  was_won = game.board.is_won()
   game.play(command)
+  if game.board.is_won() and not was_won { @archive.add(game.board) }
 }
 
 pub fn App.redeal(edit self) {
   edit game = @games.get(@selected) else panic("no puzzle is open")
   game.redeal(edit @rng)
-}
-
-pub fn App.is_solved(self, index: Size) -> Bool {
-  @games.get(index) is some(game) and game.board.is_won()
 }

@@ -1,24 +1,37 @@
-// nesting
+// nesting [--folder FOLDER]
 //
 // A logic puzzle that fills the terminal.
 import cli
 import io
 import screen_io { ScreenIo }
+import system
 import terminal
 import extra/term_ui as ui
 import ./app { App }
+import ./archive { Archive }
 import ./view
 
+// No file is ever replaced or removed.
+claim never uses files except [io.list_names, io.read_text, io.make_folders, io.save_new]
+
 // Order the statements of a proof, and nest them under assumptions, until every one follows.
-data Options is cli.Cli {}
+data Options {
+  folder: cli.File?,  // save completed proofs here, and not in ./completed-proofs
+}
+
+Options is cli.Cli { folder as "--folder FOLDER" }
 
 // How long the program has to finish after a signal such as SIGTERM.
 const time_to_stop = 5s
 
+// The game is played with keys, and leaving the mouse alone lets people select text. Without Alt,
+// Esc and a quick second key both count.
+const ui_options = ui.Options { uses_mouse: false, uses_alt: false }
+
 // Takes over the terminal, runs the view until it ends, and then puts the terminal back.
 fn run_on_screen(edit app: App) -> ui.Ending {
   (ending, received) = terminal.full_screen(time_to_stop, screen => with ScreenIo = screen.io() {
-    ui.run(edit app, (edit draft, edit provider) => with ui.View = edit provider {
+    ui.run(edit app, ui_options, (edit draft, edit provider) => with ui.View = edit provider {
       view.show(edit draft)
     })
   })
@@ -28,9 +41,7 @@ fn run_on_screen(edit app: App) -> ui.Ending {
   ending
 }
 
-fn main() -> u8 {
-  _ = cli.read<Options>("nesting") catch e { return cli.report(e) }
-  var app = App.new(Random.below(Int.max_value()))
+fn play(edit app: App) -> u8 {
   ending = run_on_screen(edit app) catch e {
     return io.report(1, "nesting: can't use the terminal: {e}")
   }
@@ -39,4 +50,19 @@ fn main() -> u8 {
     :quit => 0
     :interrupted => 130  // as a shell reports Ctrl-C
   }
+}
+
+fn main() -> u8 {
+  options = cli.read<Options>("nesting") catch e { return cli.report(e) }
+  archive = Archive.open(options.folder?.path() else "completed-proofs") catch e {
+    return io.report(1, "nesting: can't read the completed proofs: {e}")
+  }
+
+  var app = App.new(Random.below(Int.max_value()), archive)
+  exit_code = play(edit app)
+
+  app.archive.save_pending()
+  problem = app.archive.problem else return exit_code
+  for finished in app.archive.unsaved { Console.print(finished.text) }
+  io.report(1, "nesting: the proofs above weren't saved: {system.unquoted_line(problem)}")
 }

@@ -1,9 +1,10 @@
 // These tests run the real main on a fake terminal. Time is simulated, so waiting takes no time.
 import sockets { FakeSignals }
-import system { FakeEnv, FakeLog, FakeStdin, FakeStdout }
+import system { FakeDisk, FakeEnv, FakeLog, FakeStdin, FakeStdout }
 import unix { FakeTerminal }
 
 with Env = FakeEnv.new(),
+  Fs, Disk, FileInfo, FileControl = FakeDisk.new(),
   Log = FakeLog.new(),
   Signals = FakeSignals.new(),
   Stdin = FakeStdin { input: [], stays_open: true },
@@ -34,4 +35,33 @@ test "the terminal is put back after SIGTERM" {
 test "it says so if there's no terminal" {
   Terminal.attached = false
   expect main() == 1 and Log.lines.any(line => line.contains("can't use the terminal"))
+}
+
+// Wins the first puzzle however it was dealt, by carrying each line in turn to the bottom.
+const first_puzzle_keys = "\r jj kk jj kk jj "
+
+test "a proof is saved as soon as it's complete, and the next run counts it" {
+  run_as_written()
+  Stdin.after(1s, first_puzzle_keys)
+  Stdin.after(2s, "\x03")
+  expect main() == 130
+  expect io.read_text("completed-proofs/swap-the-halves-1.txt").contains("Q ∧ P   ∧ intro")
+
+  Stdout.out.clear()
+  Stdin.after(1s, "q")
+  expect main() == 0 and Stdout.out.contains("1 of 21 proved")
+}
+
+test "a proof that can't be saved is printed at the end" {
+  run_as_written()
+  Fs.free_bytes = 0
+  Stdin.after(1s, "{first_puzzle_keys}q")
+  expect main() == 1 and Stdout.out.contains("Goal: Q ∧ P\n\n1   P ∧ Q   premise\n")
+  expect Log.lines.any(line => line.contains("weren't saved"))
+}
+
+test "a folder that can't be read is reported before the game starts" {
+  run_as_written()
+  io.save("completed-proofs", "not a folder")
+  expect main() == 1 and Log.lines.any(line => line.contains("can't read the completed proofs"))
 }

@@ -6,7 +6,7 @@ import ./styles
 
 pub fn show(edit app: App) {
   count = book.puzzles.size
-  solved = List.filled_by(count, index => app.is_solved(index))
+  solved = book.puzzles.map(puzzle => app.archive.has_solved(puzzle))
   ui.row(() => {
     ui.label("Proof Step Nesting", style: styles.heading, width: :fill)
     ui.label("{solved.count(is_solved => is_solved)} of {count} proved", style: styles.muted)

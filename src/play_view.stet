@@ -2,6 +2,7 @@
 import extra/term_ui as ui
 import extra/tui { Key, Run, Style }
 import ./app { App }
+import ./archive { Archive }
 import ./board_view
 import ./checker
 import ./explain
@@ -23,7 +24,7 @@ const bindings: List<(Key, Command)> = [
 ]
 
 pub fn show(edit app: App) {
-  draw(app.game())
+  draw(app.game(), app.archive)
 
   for (key, command) in bindings {
     if ui.is_pressed(key) { app.play(command) }
@@ -34,11 +35,11 @@ pub fn show(edit app: App) {
   if ui.is_pressed(:enter) and app.game().board.is_won() { app.open_next() }
 }
 
-fn draw(game: Game) {
+fn draw(game: Game, archive: Archive) {
   header(game)
   ui.canvas((edit frame) => board_view.draw(edit frame, game))
   ui.separator()
-  ui.column(height: :fixed(3), () => status(game))
+  ui.column(height: :fixed(3), () => status(game, archive))
   hints(game)
 }
 
@@ -68,11 +69,12 @@ fn progress(game: Game) -> Text {
   if left == 0 { "every line follows" } else { "{left.with_noun("line", "lines")} to justify" }
 }
 
-fn status(game: Game) {
+fn status(game: Game, archive: Archive) {
   if game.refusal is some(refusal) { return ui.text(refusal, style: styles.warning) }
 
   if game.board.is_won() {
-    ui.text("Proved! ∎", style: Style { ..styles.good, bold: true })
+    saved = archive.latest_file(game.board.puzzle).map(file => " Saved as {file}") else ""
+    ui.text("Proved!{saved}", style: Style { ..styles.good, bold: true })
   } else if unjustified_count(game) == 0 {
     ui.text(
       "Every line follows, but the goal has to stand outside every box.",

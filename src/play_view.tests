@@ -1,10 +1,13 @@
+import system { FakeDisk }
 import extra/tui { Frame }
 import ./notation
 import ./solver { arranged, dealt, puzzle_named, winning_keys }
 import ./book
 
+with Fs, Disk, FileInfo, FileControl = FakeDisk.new()
+
 fn after_keys(game: Game, keys: Str, size: (Int, Int) = (80, 24)) -> Frame {
-  var app = App.new(0), session = ui.Session.new(size)
+  var app = App.new(0, Archive.open("done")), session = ui.Session.new(size)
   app.resume(game)
   session.send_keys(keys)
   session.render((edit provider) => with ui.View = edit provider { show(edit app) })

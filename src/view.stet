@@ -4,9 +4,15 @@ import ./app { App }
 import ./menu_view
 import ./play_view
 import ./rules_view
+import ./styles
 
 pub fn show(edit app: App) {
   ui.column(height: :fill, padding: (1, 0), () => {
+    if app.archive.problem is some(problem) {
+      ui.text("Not saved: {problem}. Press s to try again.", style: styles.bad)
+      if ui.is_pressed(:char('s')) { app.archive.save_pending() }
+    }
+
     if app.is_showing_rules { return rules_view.show(edit app) }
     if app.is_playing { play_view.show(edit app) } else { menu_view.show(edit app) }
     if ui.is_pressed(:char('?')) { app.is_showing_rules = true }

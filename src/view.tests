@@ -1,5 +1,10 @@
+import io
+import system { FakeDisk }
+import ./archive { Archive }
 import ./book
 import ./solver
+
+with Fs, Disk, FileInfo, FileControl = FakeDisk.new()
 
 const escape = "\x1b"
 
@@ -7,7 +12,7 @@ const escape = "\x1b"
 data Player { app: App, session: ui.Session }
 
 fn Player.new() -> Player {
-  Player { app: App.new(0), session: ui.Session.new((80, 24)) }
+  Player { app: App.new(0, Archive.open("done")), session: ui.Session.new((80, 24)) }
 }
 
 // Returns the text on the screen after these keys.
@@ -32,6 +37,7 @@ test "Enter leads through the whole book, and back to the menu" {
   }
 
   expect player.press("\r").contains("{book.puzzles.size} of {book.puzzles.size} proved")
+  expect io.list_names("done").size == book.puzzles.size
 }
 
 test "a puzzle is as it was left after the menu or the rules" {
@@ -42,6 +48,18 @@ test "a puzzle is as it was left after the menu or the rules" {
   rules = player.press("?")
   expect rules.contains("∧ intro") and rules.contains("repeat")
   expect player.press("a") == rules and player.press(escape) == before
+}
+
+test "a failed save is shown on every screen until it works" {
+  var player = Player.new()
+  Fs.free_bytes = 0
+  _ = player.press("\r")
+  screen = player.win()
+  expect screen.contains("Not saved") and not screen.contains("Saved as")
+  expect player.press(escape).contains("Not saved")
+  Fs.free_bytes = 10_000
+  expect not player.press("s").contains("Not saved")
+  expect player.press("\r").contains("Proved! Saved as done/swap-the-halves-1.txt")
 }
 
 test "q quits from every screen" {

@@ -1,7 +1,8 @@
 // Types into the built program, PROGRAM, on a terminal of its own, and checks what it draws.
 //
-// Keep this to starting, a key or two and quitting. Test whole screens with a ui.Session.
+// It wins one puzzle and quits. Whole screens are tested with a ui.Session.
 import exec
+import io
 import net
 import settings
 import tasks
@@ -31,9 +32,16 @@ fn main() {
   wait_for(terminal, edit screen, "Proof Step Nesting")
   terminal.add("\r".bytes)
   wait_for(terminal, edit screen, "Goal: Q ∧ P")
+
+  // Carrying each line in turn to the bottom wins, however they were dealt.
+  terminal.add(" jj kk jj kk jj ".bytes)
+  wait_for(terminal, edit screen, "Proved! Saved as completed-proofs/swap-the-halves-1.txt")
   terminal.add("q".bytes)
 
   // Read to the end, since it can't end while the terminal's buffer is full.
   while tasks.limit_waits(10s, () => terminal.next()) is not none {}
   if not exec.wait_for_end(child) is :exited(0) { panic("it didn't end cleanly") }
+
+  saved = io.read_text("completed-proofs/swap-the-halves-1.txt")
+  if not saved.contains("4   Q ∧ P   ∧ intro") { panic("it saved {saved}") }
 }
