@@ -1,21 +1,20 @@
 // Draws the proof that's being arranged, with what justifies each line.
 import extra/tui { Frame, Run, Style }
-import ./checker
 import ./game { Game }
 import ./layout
 import ./scope
+import ./standing { Standing }
 import ./styles
-import ./transcript
 
 // With room to spare, the reasons stay in their column while boxes come and go.
 const roomy_width = 44
 const columns_beside_statements = 34
 
-pub fn draw(edit frame: Frame, game: Game) {
+pub fn draw(edit frame: Frame, game: Game, standings: [Standing]) {
   lines = game.board.lines
   width = (frame.columns - columns_beside_statements).clamp(0, roomy_width)
   top = (game.cursor - frame.rows / 2).clamp(0, max(lines.size - frame.rows, 0))
-  focus = focus_of(game)
+  focus = focus_of(game, standings[game.cursor])
 
   for at, row in layout.rows(lines, width) {
     frame.put_row(0, at - top, [
@@ -24,7 +23,7 @@ pub fn draw(edit frame: Frame, game: Game) {
       Run { text: row.left, style: styles.box },
       Run { text: row.statement, style: statement_style(game, focus, at) },
       Run { text: row.right, style: styles.box },
-      verdict(game, at),
+      verdict(standings[at]),
     ])
   }
 }
@@ -32,7 +31,7 @@ pub fn draw(edit frame: Frame, game: Game) {
 // The earlier lines that the cursor's line relies on, and those that it can't see.
 data Focus { cited: List<Int>, hidden: List<Int> }
 
-fn focus_of(game: Game) -> Focus {
+fn focus_of(game: Game, standing: Standing) -> Focus {
   lines = game.board.lines
   var focus = Focus { cited: [], hidden: [] }
   sight = scope.sight_from(lines, game.cursor)
@@ -40,7 +39,7 @@ fn focus_of(game: Game) -> Focus {
     if not sight.lines.has(earlier) { focus.hidden.push(earlier) }
   }
 
-  if lines[game.cursor].role is :step and checker.find_reason(lines, game.cursor) is some(reason) {
+  if standing.reason() is some(reason) {
     for at in reason.citation.lines() { focus.cited.push(at) }
     for box in reason.citation.boxes() { focus.cited.extend([box.first, box.last]) }
   }
@@ -67,14 +66,12 @@ fn statement_style(game: Game, focus: Focus, at: Size) -> Style {
   Style { ..(if focus.cited.has(at) { styles.cited } else { usual }), dim: focus.hidden.has(at) }
 }
 
-fn verdict(game: Game, at: Size) -> Run {
-  lines = game.board.lines
-  reason = transcript.justification(lines, at)
-    else return Run { text: "  ✗ no rule", style: styles.bad }
-
-  if lines[at].role is :step {
-    Run { text: "  ✓ {reason}", style: styles.good }
-  } else {
-    Run { text: "    {reason}", style: styles.muted }
+fn verdict(standing: Standing) -> Run {
+  match standing {
+    :premise => Run { text: "    premise", style: styles.muted }
+    :assumption => Run { text: "    assumption", style: styles.muted }
+    :proved(reason) => Run { text: "  ✓ {reason}", style: styles.good }
+    :waiting(reason, _) => Run { text: "  ? {reason}", style: styles.warning }
+    :no_rule => Run { text: "  ✗ no rule", style: styles.bad }
   }
 }

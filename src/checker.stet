@@ -148,13 +148,13 @@ pub fn find_reason(lines: [Line], at: Size) -> Reason? {
   search(lines, scope.sight_from(lines, at), lines[at].formula)
 }
 
-pub fn is_justified(lines: [Line], at: Size) -> Bool {
+fn is_justified(lines: [Line], at: Size) -> Bool {
   require at < lines.size
 
   lines[at].role is not :step or find_reason(lines, at) is not none
 }
 
-pub fn has_goal_outside(lines: [Line], goal: Formula) -> Bool {
+fn has_goal_outside(lines: [Line], goal: Formula) -> Bool {
   lines.any(line => line.formula == goal and line.depth() == 0)
 }
 

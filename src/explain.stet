@@ -2,15 +2,20 @@
 import ./checker
 import ./formula { Formula }
 import ./scope { Line, block_end }
+import ./standing { Standing }
 
 // `is_misuse` marks the mistake that this game is about: relying on a box's insides after its end.
 pub data Explanation { text: Text, is_misuse: Bool = false }
 
-pub fn line(lines: [Line], at: Size) -> Explanation {
-  match lines[at].role {
+pub fn line(lines: [Line], at: Size, standing: Standing) -> Explanation {
+  match standing {
     :premise => Explanation { text: "A premise is given. Every line can rely on it." }
     :assumption => Explanation { text: assumption(lines, at) }
-    :step => step(lines, at)
+    :proved(reason) => Explanation { text: "This follows by {reason}. {reason.rule.pattern}" }
+    :waiting(reason, gap) => Explanation {
+      text: "This follows by {reason}, but line {gap + 1} isn't proved yet. {reason.rule.pattern}",
+    }
+    :no_rule => without_rule(lines, at)
   }
 }
 
@@ -24,11 +29,7 @@ fn assumption(lines: [Line], at: Size) -> Text {
   "{extent} As a whole, the box says that it leads to {lines[last].formula}."
 }
 
-fn step(lines: [Line], at: Size) -> Explanation {
-  if checker.find_reason(lines, at) is some(reason) {
-    return Explanation { text: "This follows by {reason}. {reason.rule.pattern}" }
-  }
-
+fn without_rule(lines: [Line], at: Size) -> Explanation {
   if misuse(lines, at) is some(text) { return Explanation { text, is_misuse: true } }
   Explanation {
     text: "No single rule gives this from what it can see. {advice(lines[at].formula)}",

@@ -1,12 +1,18 @@
 import ./notation
 
 fn explained(rows: Str, number: Int) -> Explanation {
-  line(notation.parse(rows.replace("; ", "\n")), number - 1)
+  lines = notation.parse(rows.replace("; ", "\n"))
+  line(lines, number - 1, standing.of_lines(lines)[number - 1])
 }
 
 test "a line that follows is shown its rule" {
   expect explained("given P ∧ Q; Q", 2).text
     == "This follows by ∧ elim 1. From A ∧ B, get A, or get B."
+}
+
+test "a line that rests on a gap names it" {
+  expect explained("⊥; P", 2).text
+    == "This follows by ⊥ elim 1, but line 1 isn't proved yet. From ⊥, get anything."
 }
 
 test "using an assumption after its box is named as the mistake" {

@@ -4,9 +4,9 @@ import extra/tui { Key, Run, Style }
 import ./app { App }
 import ./archive { Archive }
 import ./board_view
-import ./checker
 import ./explain
 import ./game { Command, Game }
+import ./standing { Standing }
 import ./styles
 
 const bindings: List<(Key, Command)> = [
@@ -36,18 +36,19 @@ pub fn show(edit app: App) {
 }
 
 fn draw(game: Game, archive: Archive) {
-  header(game)
-  ui.canvas((edit frame) => board_view.draw(edit frame, game))
+  standings = standing.of_lines(game.board.lines)
+  header(game, standings)
+  ui.canvas((edit frame) => board_view.draw(edit frame, game, standings))
   ui.separator()
-  ui.column(height: :fixed(3), () => status(game, archive))
+  ui.column(height: :fixed(3), () => status(game, standings, archive))
   hints(game)
 }
 
-fn header(game: Game) {
+fn header(game: Game, standings: [Standing]) {
   puzzle = game.board.puzzle
   ui.row(() => {
     ui.label(puzzle.title, style: styles.heading, width: :fill)
-    ui.label(progress(game), style: styles.muted)
+    ui.label(progress(standings), style: styles.muted)
   })
 
   ui.styled_text([Run { text: "Goal: " }, Run { text: puzzle.goal.text(), style: styles.goal }])
@@ -55,34 +56,25 @@ fn header(game: Game) {
   ui.separator()
 }
 
-fn unjustified_count(game: Game) -> Int {
-  var count = 0
-  for at in 0..game.board.lines.size {
-    if not checker.is_justified(game.board.lines, at) { count += 1 }
-  }
-
-  count
+fn progress(standings: [Standing]) -> Text {
+  left = standings.count(each => not each.is_settled())
+  if left == 0 { "every line follows" } else { "{left.with_noun("line", "lines")} to prove" }
 }
 
-fn progress(game: Game) -> Text {
-  left = unjustified_count(game)
-  if left == 0 { "every line follows" } else { "{left.with_noun("line", "lines")} to justify" }
-}
-
-fn status(game: Game, archive: Archive) {
+fn status(game: Game, standings: [Standing], archive: Archive) {
   if game.refusal is some(refusal) { return ui.text(refusal, style: styles.warning) }
 
   if game.board.is_won() {
     saved = archive.latest_file(game.board.puzzle).map(file => " Saved as {file}") else ""
     ui.text("Proved!{saved}", style: Style { ..styles.good, bold: true })
-  } else if unjustified_count(game) == 0 {
+  } else if standings.all(each => each.is_settled()) {
     ui.text(
       "Every line follows, but the goal has to stand outside every box.",
       style: styles.warning,
     )
   }
 
-  explanation = explain.line(game.board.lines, game.cursor)
+  explanation = explain.line(game.board.lines, game.cursor, standings[game.cursor])
   ui.text(explanation.text, style: if explanation.is_misuse { styles.bad } else { styles.plain })
 }
 

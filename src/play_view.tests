@@ -81,7 +81,8 @@ test "any play can be drawn at any size" (choice: u8, commands: List<Command>, s
   var game = dealt(book.puzzles[choice % book.puzzles.size])
   for command in commands {
     game.play(command)
-    expect not explain.line(game.board.lines, game.cursor).text.is_empty()
+    standings = standing.of_lines(game.board.lines)
+    expect not explain.line(game.board.lines, game.cursor, standings[game.cursor]).text.is_empty()
   }
 
   expect after_keys(game, "", (size.0, size.1)).rows == size.1

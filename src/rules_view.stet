@@ -8,12 +8,14 @@ const how_to_play = "A line may rely on earlier lines in its own or enclosing bo
   + "completed box as a whole. You win when every line follows by one rule, and the goal stands "
   + "outside every box. [A … B] is a box that assumes A and ends with B."
 
+const marks = "✓ proved    ? follows, but from a line that isn't proved    ✗ doesn't follow"
+
 pub fn show(edit app: App) {
   ui.label("The rules", style: styles.heading)
   ui.separator()
   ui.scroll("rules", () => ui.column(gap: 1, () => {
     ui.text(how_to_play)
-    ui.text("∧ and    ∨ or    ¬ not    → if … then    ⊥ a contradiction    ⊢ proves")
+    ui.text("∧ and    ∨ or    ¬ not    → if … then    ⊥ a contradiction    ⊢ proves\n{marks}")
     ui.column(
       () => for rule in Rule.all {
         ui.row(() => {

@@ -10,7 +10,7 @@ pub const bad = Style { color: :red }
 pub const warning = Style { color: :yellow }
 pub const goal = Style { color: :magenta, bold: true }
 pub const cited = Style { color: :cyan, underline: true }
-pub const box = Style { color: :blue }
+pub const box = Style { color: :numbered(12) }
 
 // Shows each key with what it does.
 pub fn key_hints(hints: [(Str, Str)]) {

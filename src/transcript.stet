@@ -5,7 +5,7 @@ import ./layout
 import ./scope { Line }
 
 // Returns what's written beside the line, or none if it doesn't follow.
-pub fn justification(lines: [Line], at: Size) -> Text? {
+fn justification(lines: [Line], at: Size) -> Text? {
   require at < lines.size
   claim (result is not none) == (lines[at].role is not :step or checker.follows(lines, at))
 
