@@ -37,3 +37,32 @@ test "a box that ends inside another box concludes nothing" {
 test "an assumption alone is a box" {
   expect sight_from(notation.parse("| assume A\nB"), 1).boxes == [Span { first: 0, last: 0 }]
 }
+
+// A model from the spec's words, which keeps a stack of open boxes and never compares levels.
+data OpenBox { first: Size, own_lines: List<Size> = [], completed: List<Span> = [] }
+
+// Returns what a step could see if it came next.
+fn model_sight(open: [OpenBox]) -> (Set<Size>, Set<Span>) {
+  (Set.of(open.flat_map(box => box.own_lines)), Set.of(open.flat_map(box => box.completed)))
+}
+
+test "sight agrees with a stack of open boxes" (rows: List<(Bool, Bool, Bool)>) {
+  var lines = List<Line>(), open: List<OpenBox> = [OpenBox { first: 0 }]
+  for at, (ends_one, ends_another, assumes) in rows {
+    for ends in [ends_one, ends_another] {
+      if not ends or open.size == 1 { continue }
+      box = open.remove(open.size - 1)
+      if box.own_lines.last() == at - 1 {
+        open[open.size - 1].completed.push(Span { first: box.first, last: at - 1 })
+      }
+    }
+
+    role: Role = if assumes { :assumption } else { :step }
+    lines.push(Line { formula: :contradiction, role, level: open.size - 1 })
+    sight = sight_from(lines, at)
+    expect (Set.of(sight.lines), Set.of(sight.boxes)) == model_sight(open)
+
+    if assumes { open.push(OpenBox { first: at }) }
+    open[open.size - 1].own_lines.push(at)
+  }
+}
