@@ -1,6 +1,6 @@
 // Types into the built program, PROGRAM, on a terminal of its own, and checks what it draws.
 //
-// It wins one puzzle and quits. Whole screens are tested with a ui.Session.
+// It wins one puzzle, tries the longest and quits. Whole screens are tested with a ui.Session.
 import exec
 import io
 import net
@@ -36,6 +36,11 @@ fn main() {
   // Carrying each line in turn to the bottom wins, however they were dealt.
   terminal.add(" jj kk jj kk jj ".bytes)
   wait_for(terminal, edit screen, "Proved! Saved as completed-proofs/swap-the-halves-1.txt")
+
+  // The last puzzle is the longest. Nesting each line under the one before makes the deepest proof.
+  terminal.add("\x1b{"j".repeat(30)}\r".bytes)
+  for depth in 0..12 { terminal.add("{"l".repeat(depth)}aj".bytes) }
+  wait_for(terminal, edit screen, "{"└─".repeat(11)}[─")
   terminal.add("q".bytes)
 
   // Read to the end, since it can't end while the terminal's buffer is full.
