@@ -14,4 +14,11 @@
 6. A proof that I complete is saved with its rules and line references, or I'm told that it wasn't. Saving never replaces an earlier proof.
 
 ## Other rules
-- The premises stay at the top. The goal needn't be the last line.
+- The premises stay at the top. The goal needn't be the last line, and any line with the goal's statement counts as the goal.
+- A line that's carried into the middle of a box joins it. A line that leaves a box with ← takes the rest of that box's lines with it.
+- If several reasons fit a line, one that rests on proved lines is shown, then the one that cites least, then the nearest.
+- A puzzle is won the moment that it's complete, even while a line is being carried. After that its lines stay put until it's dealt again.
+- An unfinished puzzle is kept while the program runs, but not between runs.
+- A different proof of a solved puzzle is saved under the next free number. The same proof isn't saved again.
+- A proof that can't be saved is reported on every screen, and s tries again. If it's still unsaved at the end, it's printed, and the exit code is 1.
+- If the folder of proofs exists but can't be listed, the program says so and doesn't start.
