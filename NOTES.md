@@ -16,7 +16,7 @@
 ## Other rules
 - The premises stay at the top. The goal needn't be the last line, and any line with the goal's statement counts as the goal.
 - A line that's carried into the middle of a box joins it. A line that leaves a box with ← takes the rest of that box's lines with it.
-- If several reasons fit a line, one that rests on proved lines is shown, then the one that cites least, then the nearest.
+- If several reasons fit a line, one that rests on proved lines is preferred, then one that cites lines to one that cites boxes, and then the fewest and nearest.
 - A puzzle is won the moment that it's complete, even while a line is being carried. After that its lines stay put until it's dealt again.
 - An unfinished puzzle is kept while the program runs, but not between runs.
 - A different proof of a solved puzzle is saved under the next free number. The same proof isn't saved again.

@@ -28,9 +28,6 @@ fn shuffled_from(lines: [Line], first: Size, edit rng: random.Rng) -> List<Line>
 
   var rest = copy lines[first..]
   rng.shuffle(edit rest)
-  prove lines == lines[..first] + lines[first..]
-  prove is_permutation(lines[..first] + rest, lines)
-  proof permutation_map(lines[..first] + rest, lines, line => (line.formula, line.role is :premise))
   lines[..first] + rest
 }
 

@@ -90,7 +90,6 @@ fn carry(lines: [Line], from: Size, to: Size) -> List<Line> {
   level = block[0].level.clamp(rest.get(to)?.level else 0, open_boxes(rest, to))
   landed = shifted(block, 0, block.size, level - block[0].level)
   proof cards_of_parts(lines[..from], block, lines[end..])
-  prove lines == lines[..from] + block + lines[end..]
   proof cards_of_parts(rest[..to], landed, rest[to..])
   prove rest == rest[..to] + rest[to..]
   prove is_permutation(cards(lines), cards(rest) + cards(block))
@@ -98,11 +97,9 @@ fn carry(lines: [Line], from: Size, to: Size) -> List<Line> {
   rest[..to] + landed + rest[to..]
 }
 
+// Where a block stands among the other lines makes no difference to the cards.
 proof fn cards_of_parts(before: [Line], block: [Line], after: [Line]) {
   claim is_permutation(cards(before + block + after), cards(before + after) + cards(block))
-
-  prove cards(before + block + after) == cards(before) + cards(block) + cards(after)
-  prove cards(before + after) == cards(before) + cards(after)
 }
 
 // A box has no gaps, so the lines that follow `at` in its box leave with it.

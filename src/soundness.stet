@@ -76,6 +76,7 @@ proof fn step_is_true(lines: [Line], at: Int, citation: Citation, truths: [Text]
     holds(lines[at].formula, truths)
   }
 
+  // All that's cited is true, and each rule leads from truths to a truth.
   match citation {
     :line(only) => cited_line_is_true(lines, at, only, truths)
     :pair(first, second) => {
@@ -96,12 +97,6 @@ proof fn cited_line_is_true(lines: [Line], at: Int, cited: Int, truths: [Text]) 
   require is_true_up_to(lines, at, truths), assumptions_hold(lines, at, truths)
   require is_visible(lines, at, cited)
   claim holds(lines[cited].formula, truths)
-
-  prove every opening in 0..cited {
-    if is_visible(lines, cited, opening) { is_visible(lines, at, opening) }
-  }
-
-  prove assumptions_hold(lines, cited, truths)
 }
 
 // A visible box's last line is under just one further assumption, which is the box's own.
@@ -109,16 +104,4 @@ proof fn cited_box_is_true(lines: [Line], at: Int, box: Span, truths: [Text]) {
   require is_true_up_to(lines, at, truths), assumptions_hold(lines, at, truths)
   require is_box_visible(lines, at, box)
   claim if holds(lines[box.first].formula, truths) { holds(lines[box.last].formula, truths) }
-
-  prove every opening in 0..box.first {
-    if is_visible(lines, box.last, opening) { is_visible(lines, at, opening) }
-  }
-
-  prove every opening in box.first + 1..box.last + 1 {
-    if lines[opening].role is :assumption {
-      opening != box.last and not is_visible(lines, box.last, opening)
-    }
-  }
-
-  prove if holds(lines[box.first].formula, truths) { assumptions_hold(lines, box.last, truths) }
 }
