@@ -1,3 +1,6 @@
+import ./book
+import ./checker
+import ./moves
 import ./notation
 
 fn explained(rows: Str, number: Int) -> Explanation {
@@ -25,6 +28,85 @@ test "using an assumption after its box is named as the mistake" {
 test "a hidden line is traced to its own box" {
   expect explained("| assume P; | | assume Q; | R ∧ S; | T; | assume U; | R", 6).text
     == "∧ elim 3 would give this, but line 3 is under the assumption P, whose box ended at line 4."
+}
+
+fn misuse_saying(text: Str) -> Explanation { Explanation { text, is_misuse: true } }
+
+test "using a box after the box around it has ended is named as the mistake" {
+  expect explained("given (P ∧ Q) → R; | assume P; | | assume Q; | | P ∧ Q; | | R; Q → R", 6)
+    == misuse_saying(
+      "→ intro 3–5 would give this, "
+        + "but box 3–5 is under the assumption P, whose box ended at line 5."
+    )
+}
+
+test "a hidden box is named before a hidden line that would also do" {
+  expect explained("given P → Q; | assume ¬Q; | | assume P; | | Q; | | ⊥; ¬P", 6) == misuse_saying(
+    "¬ intro 3–5 would give this, "
+      + "but box 3–5 is under the assumption ¬Q, whose box ended at line 5."
+  )
+}
+
+test "the first of two hidden cases is named" {
+  rows = "given ¬P ∨ ¬Q; | assume P ∧ Q; | | assume ¬P; | | P; | | ⊥; "
+    + "| | assume ¬Q; | | Q; | | ⊥; ⊥"
+  expect explained(rows, 9) == misuse_saying(
+    "∨ elim 1, 3–5, 6–8 would give this, "
+      + "but box 3–5 is under the assumption P ∧ Q, whose box ended at line 8."
+  )
+}
+
+test "a hidden \"or\" is named before its hidden cases" {
+  rows = "given (P ∨ Q) ∨ R; | assume P ∨ Q; | | assume P; | | P ∨ (Q ∨ R); "
+    + "| | assume Q; | | Q ∨ R; | | P ∨ (Q ∨ R); P ∨ (Q ∨ R)"
+  expect explained(rows, 8) == misuse_saying(
+    "∨ elim 2, 3–4, 5–7 would give this, "
+      + "but line 2 is the assumption P ∨ Q, whose box ended at line 7."
+  )
+}
+
+const three_deep = "| assume P → (Q → R); | | assume P → Q; | | | assume P; | | | Q; "
+  + "| | | Q → R; | | | R; P → R; (P → Q) → (P → R)"
+
+test "a hidden box is traced to the box directly around it" {
+  expect explained(three_deep, 7) == misuse_saying(
+    "→ intro 3–6 would give this, "
+      + "but box 3–6 is under the assumption P → Q, whose box ended at line 6."
+  )
+}
+
+test "a box that ends inside another box is never offered" {
+  expect explained(three_deep, 8) == Explanation {
+    text: "No single rule gives this from what it can see. "
+      + "One way to get it is from a box that assumes P → Q and ends with P → R.",
+  }
+
+  expect not explained("| assume P; | | assume Q; | | | assume R; | | | S; Q → S", 5).is_misuse
+}
+
+test "a hidden line is named if no hidden box would do" {
+  expect explained("given P ∨ Q; given ¬P; | assume P; | ⊥; Q", 5) == misuse_saying(
+    "⊥ elim 4 would give this, "
+      + "but line 4 is under the assumption P, whose box ended at line 4."
+  )
+}
+
+test "each line of the book that needs a box is told so when it leaves the box around both" {
+  var titles = List<Text>()
+  for puzzle in book.puzzles {
+    for at, step in puzzle.original {
+      if step.role is not :step or step.level == 0 { continue }
+      reason = checker.find_reason(puzzle.original, at) else panic("the original is complete")
+      if reason.citation.boxes().is_empty() { continue }
+
+      lines = moves.apply(puzzle.original, at, :out_of_box).lines
+      explanation = line(lines, at, standing.of_lines(lines)[at])
+      expect explanation.is_misuse and explanation.text.starts_with("{reason} would give this")
+      titles.push(puzzle.title)
+    }
+  }
+
+  expect titles.size >= 13 and Set.of(titles).size >= 10  // The book may grow.
 }
 
 test "a line that nothing gives is offered a way to get it" {

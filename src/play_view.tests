@@ -71,6 +71,30 @@ test "the cursor's line is explained" {
   expect after_keys(leaky(), "").text().contains("but line 3 is the assumption P")
 }
 
+test "a line that has left an outer box is told so in red, and wins once it's back" {
+  game = arranged(
+    puzzle_named("A box in a box"),
+    notation.parse("""
+      given (P ∧ Q) → R
+      | assume P
+      | | assume Q
+      | | P ∧ Q
+      | | R
+      Q → R
+      P → (Q → R)
+      """),
+  )
+
+  runs = after_keys(game, "k").runs().flat_map(row => row)
+  expect runs.filter(run => run.style == styles.bad).map(run => run.text.trim()) == [
+    "✗ no rule",
+    "✗ no rule",
+    "→ intro 3–5 would give this, but box 3–5 is under the assumption P, whose box",
+    "ended at line 5.",
+  ]
+  expect after_keys(game, "k\x1b[C").text().contains("Proved!")
+}
+
 test "assuming everything doesn't win, and the screen says why" {
   screen = after_keys(dealt(puzzle_named("Swap the halves")), "ajaja").text()
   expect screen.contains("the goal has to stand outside every box")
