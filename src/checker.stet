@@ -24,12 +24,38 @@ pub fn Citation.boxes(self) -> List<Span> {
   }
 }
 
+// One of the things that a step relies on.
+pub type Reference = line(Size) | box(Span)
+
+pub fn Citation.references(self) -> List<Reference> {
+  match self {
+    :line(only) => [:line(only)]
+    :pair(first, second) => [:line(first), :line(second)]
+    :box(box) => [:box(box)]
+    :cases(choice, first, second) => [:line(choice), :box(first), :box(second)]
+  }
+}
+
+pub fn Reference.is_in(self, sight: Sight) -> Bool {
+  match self {
+    :line(at) => sight.lines.has(at)
+    :box(box) => sight.boxes.has(box)
+  }
+}
+
 // People number lines from 1.
+pub Reference is Shown {
+  fn text(self) -> Text {
+    match self {
+      :line(at) => "{at + 1}"
+      :box(box) => "{box.first + 1}–{box.last + 1}"
+    }
+  }
+}
+
 pub Reason is Shown {
   fn text(self) -> Text {
-    references = @citation.lines().map(at => "{at + 1}")
-      + @citation.boxes().map(box => "{box.first + 1}–{box.last + 1}")
-    "{@rule.label} {references.join(", ")}"
+    "{@rule.label} {@citation.references().map(cited => cited.text()).join(", ")}"
   }
 }
 

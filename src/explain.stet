@@ -1,6 +1,6 @@
 // Says in words why a line follows, or why it doesn't.
-import ./checker
 import ./formula { Formula }
+import ./misuse { Misuse }
 import ./scope { Line, block_end }
 import ./standing { Standing }
 
@@ -30,30 +30,25 @@ fn assumption(lines: [Line], at: Size) -> Text {
 }
 
 fn without_rule(lines: [Line], at: Size) -> Explanation {
-  if misuse(lines, at) is some(text) { return Explanation { text, is_misuse: true } }
+  if misuse.find(lines, at) is some(mistake) {
+    return Explanation { text: describe(lines, mistake), is_misuse: true }
+  }
+
   Explanation {
     text: "No single rule gives this from what it can see. {advice(lines[at].formula)}",
   }
 }
 
-// Searches again as if no box had ended, to find the reason that the player may have had in mind.
-fn misuse(lines: [Line], at: Size) -> Text? {
-  sight = scope.sight_from(lines, at)
-  var careless = copy sight
-  for earlier in reverse 0..at { careless.lines.push_unique(earlier) }
+fn describe(lines: [Line], mistake: Misuse) -> Text {
+  Misuse { reason, hidden, ended } = mistake
+  place = match hidden {
+    :line(at) if at == ended.first => "line {hidden} is"
+    :line(_) => "line {hidden} is under"
+    :box(_) => "box {hidden} is under"
+  }
 
-  reason = try checker.search(lines, careless, lines[at].formula)
-  hidden = try reason.citation.lines().first_where(cited => not sight.lines.has(cited))
-  opening = innermost_assumption(lines, hidden)
-  relation = if hidden == opening { "is" } else { "is under" }
-  "{reason} would give this, but line {hidden + 1} {relation} the assumption "
-    + "{lines[opening].formula}, whose box ended at line {block_end(lines, opening)}."
-}
-
-fn innermost_assumption(lines: [Line], at: Size) -> Size {
-  lines[..at + 1].find_last_where(line => {
-    line.role is :assumption and line.depth() == lines[at].depth()
-  }) else panic("only a line in a box can be out of sight")
+  "{reason} would give this, but {place} the assumption {lines[ended.first].formula}, "
+    + "whose box ended at line {ended.last + 1}."
 }
 
 // Names the rule that builds a statement of this shape. It may come from an elim rule instead.
