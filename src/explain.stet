@@ -1,6 +1,7 @@
 // Says in words why a line follows, or why it doesn't.
 import ./formula { Formula }
 import ./misuse { Misuse }
+import ./moves { is_well_nested }
 import ./scope { Line, block_end }
 import ./standing { Standing }
 
@@ -8,6 +9,8 @@ import ./standing { Standing }
 pub data Explanation { text: Text, is_misuse: Bool = false }
 
 pub fn line(lines: [Line], at: Size, standing: Standing) -> Explanation {
+  proved require is_well_nested(lines)
+
   match standing {
     :premise => Explanation { text: "A premise is given. Every line can rely on it." }
     :assumption => Explanation { text: assumption(lines, at) }
@@ -30,6 +33,8 @@ fn assumption(lines: [Line], at: Size) -> Text {
 }
 
 fn without_rule(lines: [Line], at: Size) -> Explanation {
+  proved require is_well_nested(lines)
+
   if misuse.find(lines, at) is some(mistake) {
     return Explanation { text: describe(lines, mistake), is_misuse: true }
   }

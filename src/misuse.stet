@@ -1,13 +1,61 @@
 // Finds the mistake that this game is about: relying on a box's insides after its end.
-import ./checker { Reason, Reference }
-import ./scope { Line, Span, block_end }
+import ./checker { Citation, Reason, Reference, follows, rule_for }
+import ./moves { is_well_nested }
+import ./scope { Line, Span, block_end, is_box, is_box_completed, is_box_visible, is_visible }
 
 // `reason` would give the line, but it cites `hidden`, which is in the box `ended`.
 pub data Misuse { reason: Reason, hidden: Reference, ended: Span }
 
+// True if all that's cited is an earlier line or a completed box, whether or not it's in sight.
+spec fn is_earlier(lines: [Line], at: Int, citation: Citation) -> Bool {
+  match citation {
+    :line(only) => only < at
+    :pair(first, second) => first < at and second < at
+    :box(box) => is_box_completed(lines, at, box)
+    :cases(choice, first, second) =>
+      choice < at and is_box_completed(lines, at, first) and is_box_completed(lines, at, second)
+  }
+}
+
+spec fn would_give(lines: [Line], at: Int, citation: Citation) -> Bool {
+  is_earlier(lines, at, citation) and rule_for(lines, citation, lines[at].formula) is not none
+}
+
+spec fn is_hidden(lines: [Line], at: Int, cited: Reference) -> Bool {
+  match cited {
+    :line(line) => not is_visible(lines, at, line)
+    :box(box) => not is_box_visible(lines, at, box)
+  }
+}
+
+// True if `inner` is in the box `outer`, with no other box between them.
+spec fn is_directly_in(lines: [Line], inner: Reference, outer: Span) -> Bool {
+  is_box(lines, outer) and match inner {
+    :line(at) => outer.first <= at <= outer.last and lines[at].depth() == lines[outer.first].depth()
+    :box(box) => outer.first < box.first <= box.last <= outer.last
+      and lines[box.first].level == lines[outer.first].depth()
+  }
+}
+
 // Searches again as if no box had ended, to find the reason that the player may have had in mind.
 pub fn find(lines: [Line], at: Size) -> Misuse? {
   require at < lines.size
+  proved require is_well_nested(lines)
+
+  // A line that fails only because of what it can't see is always told so.
+  claim every citation: Citation {
+    if would_give(lines, at, citation) and not follows(lines, at) { result is not none }
+  }
+
+  // What it's told is true.
+  claim if result is some(Misuse { reason, hidden, ended }) {
+    is_earlier(lines, at, reason.citation)
+      and rule_for(lines, reason.citation, lines[at].formula) == reason.rule
+      and reason.citation.references().has(hidden)
+      and is_hidden(lines, at, hidden)
+      and is_directly_in(lines, hidden, ended)
+      and ended.last < at
+  }
 
   sight = scope.sight_from(lines, at)
   var careless = copy sight

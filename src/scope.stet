@@ -22,16 +22,27 @@ pub spec fn is_visible(lines: [Line], at: Int, earlier: Int) -> Bool {
     and every between in earlier + 1..at + 1 { lines[between].level >= lines[earlier].depth() }
 }
 
-// True if the box has ended before line `at`, and none of the boxes around it has. Its last line is
-// its conclusion, so that mustn't be under a further assumption.
-pub spec fn is_box_visible(lines: [Line], at: Int, box: Span) -> Bool {
-  box.first <= box.last < at < lines.size
+// True if the span runs from an assumption to the end of its box.
+pub spec fn is_box(lines: [Line], box: Span) -> Bool {
+  box.first <= box.last < lines.size
     and lines[box.first].role is :assumption
     and (every inside in box.first + 1..box.last + 1 {
       lines[inside].level > lines[box.first].level
     })
+    and (box.last + 1 == lines.size or lines[box.last + 1].level <= lines[box.first].level)
+}
+
+// True if the box has ended before line `at`. Its last line is its conclusion, so that mustn't be
+// under a further assumption.
+pub spec fn is_box_completed(lines: [Line], at: Int, box: Span) -> Bool {
+  is_box(lines, box)
+    and box.last < at < lines.size
     and lines[box.last].depth() == lines[box.first].depth()
-    and lines[box.last + 1].level <= lines[box.first].level
+}
+
+// True if the box is completed before line `at`, and none of the boxes around it has ended.
+pub spec fn is_box_visible(lines: [Line], at: Int, box: Span) -> Bool {
+  is_box_completed(lines, at, box)
     and every between in box.last + 1..at + 1 { lines[between].level >= lines[box.first].level }
 }
 
