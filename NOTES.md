@@ -12,11 +12,15 @@
 4. No move adds, loses or changes a statement or a premise.
 5. Every puzzle can be won with the keys, and none is dealt already won.
 6. A proof that I complete is saved with its rules and line references, or I'm told that it wasn't. Saving never replaces an earlier proof.
+7. If a line fails only because it relies on a line or a completed box inside a box that has ended, I'm told so.
+8. What I'm told then is true: the rule fits those references, the one that's named is out of sight, and that assumption's box ended at that line.
 
 ## Other rules
 - The premises stay at the top. The goal needn't be the last line, and any line with the goal's statement counts as the goal.
 - A line that's carried into the middle of a box joins it. A line that leaves a box with ← takes the rest of that box's lines with it.
 - If several reasons fit a line, one that rests on proved lines is preferred, then one that cites lines to one that cites boxes, and then the fewest and nearest.
+- If several reasons would fit a line but for what's out of sight, one that cites a hidden box is shown before any that doesn't. After that, lines come before boxes, and then the fewest references. Each reference in turn is one that's in sight if possible, and then the nearest.
+- The first of that reason's references that's out of sight is named, with the assumption of the innermost box that a line is in, or of the box directly around a box. A box whose last line is in an inner box is never offered.
 - A puzzle is won the moment that it's complete, even while a line is being carried. After that its lines stay put until it's dealt again.
 - An unfinished puzzle is kept while the program runs, but not between runs.
 - A different proof of a solved puzzle is saved under the next free number. The same proof isn't saved again.

@@ -31,16 +31,17 @@ It needs a terminal that shows UTF-8, and is at its best with 80 columns and 24 
 | Enter | Start a puzzle, or go on to the next after a win |
 | ?, Esc, q | Show the rules, go to the menu, or quit |
 
-A line is marked ✓ if it's proved, ? if it follows from a line that isn't proved yet, and ✗ if no rule gives it. Earlier lines that the cursor's line can't see are dimmed, and those that it relies on are underlined.
+A line is marked ✓ if it's proved, ? if it follows from a line that isn't proved yet, and ✗ if no rule gives it. Earlier lines that the cursor's line can't see are dimmed, and those that it relies on are underlined. If it fails only because it relies on a line or a completed box inside a box that has ended, you're told which, and where that box ended.
 
 A completed proof is saved at once, with its rules and line references, in a text file such as contraposition-1.txt. The menu ticks each puzzle that has such a file.
 
 ## What's proved
 - A reason that's found for a line cites only earlier lines in its own or enclosing boxes, or completed boxes as a whole. If a rule gives the line from those, a reason is found.
+- If no rule gives a line, but one would from earlier lines or completed boxes that it can't see, that mistake is found, and a reason that cites a hidden box comes first. The rule fits its references, the one that's picked out is out of sight, and the box directly around that one ended where it's said to. Putting this into words on the screen is only tested.
 - An arrangement wins exactly when every line follows in that way and the goal stands outside every assumption. No puzzle is dealt already won.
 - In any arrangement that wins, the goal is true whenever the premises are. That's judged by truth tables, so it doesn't take the rules or the boxes on trust.
 - No deal, move or undo adds, loses or changes a statement or a premise, and every box begins with an assumption.
 - Only an arrangement that wins is written out to be saved. The program's only way to write a file is one that refuses a name that's taken.
 
 ## What's only tested
-That each rule accepts all that its textbook form does and no shortcut, that every puzzle can be won with the keys, and that the premises stay on top. So are the screens, the explanations, the text of a saved proof, and that it reaches the disk or is reported. Indexes and sizes are checked at run time.
+That each rule accepts all that its textbook form does and no shortcut, that every puzzle can be won with the keys, and that the premises stay on top. So are the screens, the explanations' wording, the choice among other reasons and references that fit, the text of a saved proof, and that it reaches the disk or is reported. Indexes and sizes are checked at run time.

@@ -120,38 +120,54 @@ pub fn search(lines: [Line], sight: Sight, wanted: Formula) -> Reason? {
     }
   }
 
+  first_fit(sight, citation => rule_for(lines, citation, wanted))
+}
+
+// Tries all that can be cited from `sight`, lines before boxes and then the fewest first, until
+// `rule_from` gives a rule.
+pub fn first_fit(sight: Sight, rule_from: fn(Citation) -> Rule?) -> Reason? {
+  claim if result is some(reason) {
+    is_in_sight(sight, reason.citation) and rule_from(reason.citation) == reason.rule
+  }
+
+  claim if result is none {
+    every citation: Citation {
+      if is_in_sight(sight, citation) { rule_from(citation) is none }
+    }
+  }
+
   for line in sight.lines {
-    if attempt(lines, :line(line), wanted) is some(reason) { return reason }
+    if attempt(:line(line), rule_from) is some(reason) { return reason }
   }
 
   for done, first in sight.lines {
     invariant every a in sight.lines[..done] {
-      every b in sight.lines { rule_for(lines, :pair(a, b), wanted) is none }
+      every b in sight.lines { rule_from(:pair(a, b)) is none }
     }
 
     for second in sight.lines {
-      if attempt(lines, :pair(first, second), wanted) is some(reason) { return reason }
+      if attempt(:pair(first, second), rule_from) is some(reason) { return reason }
     }
   }
 
   for box in sight.boxes {
-    if attempt(lines, :box(box), wanted) is some(reason) { return reason }
+    if attempt(:box(box), rule_from) is some(reason) { return reason }
   }
 
   for done, choice in sight.lines {
     invariant every line in sight.lines[..done] {
       every a in sight.boxes {
-        every b in sight.boxes { rule_for(lines, :cases(line, a, b), wanted) is none }
+        every b in sight.boxes { rule_from(:cases(line, a, b)) is none }
       }
     }
 
     for tried, first in sight.boxes {
       invariant every a in sight.boxes[..tried] {
-        every b in sight.boxes { rule_for(lines, :cases(choice, a, b), wanted) is none }
+        every b in sight.boxes { rule_from(:cases(choice, a, b)) is none }
       }
 
       for second in sight.boxes {
-        if attempt(lines, :cases(choice, first, second), wanted) is some(reason) { return reason }
+        if attempt(:cases(choice, first, second), rule_from) is some(reason) { return reason }
       }
     }
   }
@@ -159,8 +175,8 @@ pub fn search(lines: [Line], sight: Sight, wanted: Formula) -> Reason? {
   none
 }
 
-fn attempt(lines: [Line], citation: Citation, wanted: Formula) -> Reason? {
-  Reason { rule: try rule_for(lines, citation, wanted), citation }
+fn attempt(citation: Citation, rule_from: fn(Citation) -> Rule?) -> Reason? {
+  Reason { rule: try rule_from(citation), citation }
 }
 
 pub fn find_reason(lines: [Line], at: Size) -> Reason? {

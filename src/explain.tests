@@ -91,6 +91,38 @@ test "a hidden line is named if no hidden box would do" {
   )
 }
 
+test "one hidden case is enough to come first, and it's named though it isn't cited first" {
+  rows = "given P ∨ Q; | assume P; | R; | assume S; | | assume Q; | | R; | T; R"
+  expect explained(rows, 8).text
+    == "∨ elim 1, 2–3, 5–6 would give this, "
+      + "but box 5–6 is under the assumption S, whose box ended at line 7."
+}
+
+test "hidden cases come before cases that are both in sight" {
+  rows = "| assume P ∨ Q; | | assume Q; | | R; | assume P; | R; | assume Q; | R; R"
+  expect explained(rows, 8).text.starts_with("∨ elim 1, 4–5, 2–3 would give this, but line 1 is")
+}
+
+test "of the reasons that cite a hidden box, the fewest and nearest references win" {
+  twice = "| assume S; | | assume P; | | ⊥; | assume T; | | assume P; | | ⊥; ¬P"
+  expect explained(twice, 7).text.starts_with("¬ intro 5–6 would give this")
+
+  with_cases = "given P ∨ P; | assume S; | | assume ¬R; | | ⊥; | | assume P; | | R; R"
+  expect explained(with_cases, 7).text.starts_with("contradiction 3–4 would give this")
+}
+
+test "a reference that's in sight is preferred to a nearer hidden one" {
+  rows = "given P ∨ Q; | assume P; | R; | assume P ∨ Q; | | assume P; | | R; | | assume Q; | | R; R"
+  expect explained(rows, 9).text.starts_with("∨ elim 1, 2–3, 7–8 would give this, but box 7–8 is")
+}
+
+test "a hidden box is found from inside a later box, which isn't offered itself" {
+  expect explained("| assume S; | | assume P; | | Q; | assume T; | | assume U; | | P → Q", 6).text
+    == "→ intro 2–3 would give this, "
+      + "but box 2–3 is under the assumption S, whose box ended at line 3."
+  expect not explained("| assume S; | | assume P; | | P → Q; | | Q", 3).is_misuse
+}
+
 test "each line of the book that needs a box is told so when it leaves the box around both" {
   var titles = List<Text>()
   for puzzle in book.puzzles {

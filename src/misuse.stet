@@ -1,7 +1,7 @@
 // Finds the mistake that this game is about: relying on a box's insides after its end.
 import ./checker { Citation, Reason, Reference, follows, rule_for }
 import ./moves { is_well_nested }
-import ./scope { Line, Span, block_end, is_box, is_box_completed, is_box_visible, is_visible }
+import ./scope { Line, Sight, Span, is_box, is_box_completed, is_box_visible, is_visible }
 
 // `reason` would give the line, but it cites `hidden`, which is in the box `ended`.
 pub data Misuse { reason: Reason, hidden: Reference, ended: Span }
@@ -25,6 +25,15 @@ spec fn is_hidden(lines: [Line], at: Int, cited: Reference) -> Bool {
   match cited {
     :line(line) => not is_visible(lines, at, line)
     :box(box) => not is_box_visible(lines, at, box)
+  }
+}
+
+spec fn cites_hidden_box(lines: [Line], at: Int, citation: Citation) -> Bool {
+  match citation {
+    :line(_) | :pair(_, _) => false
+    :box(box) => not is_box_visible(lines, at, box)
+    :cases(_, first, second) =>
+      not is_box_visible(lines, at, first) or not is_box_visible(lines, at, second)
   }
 }
 
@@ -57,13 +66,42 @@ pub fn find(lines: [Line], at: Size) -> Misuse? {
       and ended.last < at
   }
 
-  sight = scope.sight_from(lines, at)
-  var careless = copy sight
-  for earlier in reverse 0..at { careless.lines.push_unique(earlier) }
+  // If a hidden box would give the line, the reason that's named cites one.
+  claim every citation: Citation {
+    if would_give(lines, at, citation) and cites_hidden_box(lines, at, citation) {
+      result is some(mistake) and cites_hidden_box(lines, at, mistake.reason.citation)
+    }
+  }
 
-  reason = try checker.search(lines, careless, lines[at].formula)
+  sight = scope.sight_from(lines, at)
+  careless = careless_sight(lines, at)
+  wanted = lines[at].formula
+
+  // A hidden box comes first. Its last line often fits too, but naming that would blame the box
+  // itself, which ends where it should.
+  from_hidden_box = checker.first_fit(careless, citation => {
+    if citation.boxes().all(box => sight.boxes.has(box)) { return none }
+    rule_for(lines, citation, wanted)
+  })
+
+  reason = try (from_hidden_box else checker.search(lines, careless, wanted))
   hidden = try reason.citation.references().first_where(cited => not cited.is_in(sight))
   Misuse { reason, hidden, ended: box_around(lines, hidden) }
+}
+
+// Returns every earlier line and completed box: those in sight, and then the nearest hidden ones.
+fn careless_sight(lines: [Line], at: Size) -> Sight {
+  require at < lines.size
+  claim every earlier: Size { result.lines.has(earlier) == (earlier < at) }
+  claim every box: Span { result.boxes.has(box) == is_box_completed(lines, at, box) }
+
+  var sight = scope.sight_from(lines, at)
+  for earlier in reverse 0..at {
+    sight.lines.push_unique(earlier)
+    if scope.completed_box(lines, at, earlier) is some(box) { sight.boxes.push_unique(box) }
+  }
+
+  sight
 }
 
 // Returns the innermost box that a line is in, or the box directly around a box.
@@ -75,5 +113,5 @@ fn box_around(lines: [Line], inner: Reference) -> Span {
 
   first = lines[..from + 1].find_last_where(line => line.level < depth)
     else panic("only what's in a box can be out of sight")
-  Span { first, last: block_end(lines, first) - 1 }
+  Span { first, last: scope.block_end(lines, first) - 1 }
 }

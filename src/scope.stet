@@ -100,9 +100,20 @@ fn usable_box(lines: [Line], at: Size, first: Size) -> Span? {
     if box.first == first and is_box_visible(lines, at, box) { result == box }
   }
 
+  box = try completed_box(lines, at, first)
+  if stays_within(lines, box.last, at, lines[first].level) { box } else { none }
+}
+
+// Returns the box that opens at `first`, if there is one and it's completed before line `at`.
+pub fn completed_box(lines: [Line], at: Size, first: Size) -> Span? {
+  require first < at < lines.size
+  claim if result is some(box) { box.first == first and is_box_completed(lines, at, box) }
+  claim every box: Span {
+    if box.first == first and is_box_completed(lines, at, box) { result == box }
+  }
+
   opening = lines[first]
   if opening.role is not :assumption { return none }
   last = block_end(lines, first) - 1
-  if last >= at or lines[last].depth() != opening.depth() { return none }
-  if stays_within(lines, last, at, opening.level) { Span { first, last } } else { none }
+  if last < at and lines[last].depth() == opening.depth() { Span { first, last } } else { none }
 }
