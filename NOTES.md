@@ -1,9 +1,7 @@
 # Notes
 
 ## Open questions
-- **Which rules?** The spec names none. These are the textbook's, for classical logic: intro and elim for each of ∧, ∨, → and ¬, with ⊥ for a contradiction, ⊥ elim, ¬¬ elim, proof by contradiction and repeat. Shortcuts such as modus tollens don't count as a single rule.
-- **What does a box prove "as a whole"?** Here, that its assumption leads to its last line, which mustn't be in an inner box. Some books accept any line of the box.
-- **Must every statement be needed?** No. If the goal is proved without one, it may stand anywhere that it follows, or be assumed in a box that nothing uses.
+None.
 
 ## Rules that must always hold
 1. A line relies only on earlier lines in its own or enclosing boxes, or on a completed box as a whole. An assumption is never used after its box has ended.
@@ -16,6 +14,9 @@
 8. What I'm told then is true: the rule fits those references, the one that's named is out of sight, and that assumption's box ended at that line.
 
 ## Other rules
+- There are twelve rules, for classical logic: intro and elim for each of ∧, ∨, → and ¬, with ⊥ for a contradiction, ⊥ elim, ¬¬ elim, proof by contradiction and repeat. Shortcuts such as modus tollens don't count as a single rule.
+- A box as a whole proves that its assumption leads to its last line, which mustn't be in an inner box.
+- A statement needn't be used. If the goal is proved without one, it may stand anywhere that it follows, or be assumed in a box that nothing uses.
 - The premises stay at the top. The goal needn't be the last line, and any line with the goal's statement counts as the goal.
 - A line that's carried into the middle of a box joins it. A line that leaves a box with ← takes the rest of that box's lines with it.
 - If several reasons fit a line, one that rests on proved lines is preferred, then one that cites lines to one that cites boxes, and then the fewest and nearest.
