@@ -73,6 +73,10 @@ pub fn sight_from(lines: [Line], at: Size) -> Sight {
 
   var sight = Sight {}
   for earlier in reverse 0..at {
+    invariant every box: Span {
+      sight.boxes.has(box) == (box.first >= earlier and is_box_visible(lines, at, box))
+    }
+
     if stays_within(lines, earlier, at, lines[earlier].depth()) { sight.lines.push(earlier) }
     if usable_box(lines, at, earlier) is some(box) { sight.boxes.push(box) }
   }
