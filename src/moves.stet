@@ -92,7 +92,11 @@ fn carry(lines: [Line], from: Size, to: Size) -> List<Line> {
   proof cards_of_parts(lines[..from], block, lines[end..])
   proof cards_of_parts(rest[..to], landed, rest[to..])
   prove rest == rest[..to] + rest[to..]
+
+  // Before the move, the cards are those of the block and the rest.
   prove is_permutation(cards(lines), cards(rest) + cards(block))
+
+  // And so they are after it.
   prove is_permutation(cards(rest[..to] + landed + rest[to..]), cards(rest) + cards(block))
   rest[..to] + landed + rest[to..]
 }
