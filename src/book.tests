@@ -23,3 +23,18 @@ test "every original uses each of its lines" {
 
   expect used.size == lines.size
 }
+
+fn puzzle_of(rows: Str) -> Puzzle {
+  Puzzle.new("A title", "A tip.", notation.parse(rows.replace("; ", "\n")))
+}
+
+test "a puzzle that's won in every order is refused" {
+  rows = each("given P ∧ Q; P", "given P", "given P ∧ Q; P; Q", "given P; | assume P; P ∨ Q")
+  expect puzzle_of(rows) fails :won_in_any_order
+}
+
+test "a puzzle whose own proof is wrong is refused" {
+  expect puzzle_of("") fails :no_goal
+  expect puzzle_of(each("given P; Q", "| assume P; | P ∨ Q", "| assume P; P")) fails :incomplete
+  expect puzzle_of("given P ∧ Q; P; given P → R; R") fails :late_premise
+}

@@ -1,0 +1,35 @@
+// Lays out a proof's statements for the player: below the premises, with no boxes, and not yet won.
+import ./checker { is_complete, is_valid }
+import ./formula { Formula }
+import ./moves { cards }
+import ./scope { Line }
+
+// Returns an order that doesn't win, if there is one. A step that comes first sees only the
+// premises, so if each of them follows even there, every order wins.
+pub fn unsolved_order(original: [Line], goal: Formula) -> List<Line>? {
+  claim if result is some(lines) { is_deal_of(lines, original) and not is_valid(lines, goal) }
+
+  flat = flattened(original)
+  first_step = flat.count(line => line.role is :premise)
+  for at in first_step..flat.size {
+    var lines = copy flat
+    lines.swap(first_step, at)
+    if not is_complete(lines, goal) { return lines }
+  }
+
+  none
+}
+
+pub spec fn is_deal_of(lines: [Line], original: [Line]) -> Bool {
+  is_permutation(cards(lines), cards(original)) and every line in lines { line.depth() == 0 }
+}
+
+fn flattened(lines: [Line]) -> List<Line> {
+  claim cards(result) == cards(lines)
+
+  lines.map(line => Line {
+    formula: line.formula,
+    role: if line.role is :premise { :premise } else { :step },
+    level: 0,
+  })
+}
