@@ -2,6 +2,7 @@
 import random
 import ./book { Puzzle }
 import ./checker
+import ./deal
 import ./moves { Move, cards, is_well_nested }
 import ./scope { Line }
 
@@ -12,31 +13,10 @@ pub type Board { pub readonly puzzle: Puzzle, pub readonly lines: List<Line> }
 
 // Deals the statements in a random order below the premises, with no boxes.
 pub fn Board.deal(puzzle: Puzzle, edit rng: random.Rng) -> Board {
+  claim terminates
   claim result.puzzle == puzzle and not checker.is_valid(result.lines, puzzle.goal)
 
-  flat = puzzle.original.map(line => unnested(line))
-  prove cards(flat) == cards(puzzle.original)
-  loop {
-    lines = shuffled_from(flat, flat.count(line => line.role is :premise), edit rng)
-    if not checker.is_complete(lines, puzzle.goal) { return Board { puzzle: copy puzzle, lines } }
-  }
-}
-
-fn shuffled_from(lines: [Line], first: Size, edit rng: random.Rng) -> List<Line> {
-  require first <= lines.size
-  claim is_permutation(result, lines) and is_permutation(cards(result), cards(lines))
-
-  var rest = copy lines[first..]
-  rng.shuffle(edit rest)
-  lines[..first] + rest
-}
-
-fn unnested(line: Line) -> Line {
-  Line {
-    formula: line.formula,
-    role: if line.role is :premise { :premise } else { :step },
-    level: 0,
-  }
+  Board { puzzle: copy puzzle, lines: deal.random_order(puzzle.original, puzzle.goal, edit rng) }
 }
 
 pub fn Board.is_won(self) -> Bool {

@@ -1,8 +1,28 @@
 // Lays out a proof's statements for the player: below the premises, with no boxes, and not yet won.
+import random
 import ./checker { is_complete, is_valid }
 import ./formula { Formula }
 import ./moves { cards }
 import ./scope { Line }
+
+// Shuffles until an order doesn't win. Luck alone can't promise that, so after `shuffles` tries it
+// settles for a fixed order.
+pub fn random_order(
+  original: [Line],
+  goal: Formula,
+  edit rng: random.Rng,
+  shuffles: Size = 100,
+) -> List<Line> {
+  claim is_deal_of(result, original) and not is_valid(result, goal)
+
+  flat = flattened(original)
+  for _ in 0..shuffles {
+    lines = shuffled_from(flat, flat.count(line => line.role is :premise), edit rng)
+    if not is_complete(lines, goal) { return lines }
+  }
+
+  unsolved_order(original, goal) else panic("the book has no puzzle that's won in every order")
+}
 
 // Returns an order that doesn't win, if there is one. A step that comes first sees only the
 // premises, so if each of them follows even there, every order wins.
@@ -32,4 +52,13 @@ fn flattened(lines: [Line]) -> List<Line> {
     role: if line.role is :premise { :premise } else { :step },
     level: 0,
   })
+}
+
+fn shuffled_from(lines: [Line], first: Size, edit rng: random.Rng) -> List<Line> {
+  require first <= lines.size
+  claim is_permutation(result, lines) and is_permutation(cards(result), cards(lines))
+
+  var rest = copy lines[first..]
+  rng.shuffle(edit rest)
+  lines[..first] + rest
 }

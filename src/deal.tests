@@ -15,3 +15,21 @@ test "a step that needs another is put first, wherever it stood" {
 test "an assumption that doesn't follow is enough" {
   expect unsolved("given P; | assume Q; P") == read("given P; Q; P")
 }
+
+test "a deal that runs out of shuffles still isn't won" {
+  original = read("given P ∧ Q; P; P ∨ R")  // Half of its shuffles win.
+  var rng = random.new(each(0..8))
+  expect random_order(original, original[2].formula, edit rng, shuffles: each(0, 1, 100))
+    == read("given P ∧ Q; P ∨ R; P")
+}
+
+test "every order that doesn't win gets dealt" {
+  original = read("given P ∧ Q; P; Q; Q ∧ P")
+  var rng = random.new(0), orders = Set<Text>()
+  for _ in 0..40 {
+    lines = random_order(original, original[3].formula, edit rng)
+    orders.add(lines[1..].map(line => line.formula.text()).join("; "))
+  }
+
+  expect orders.keys().sorted() == ["P; Q ∧ P; Q", "Q ∧ P; P; Q", "Q ∧ P; Q; P", "Q; Q ∧ P; P"]
+}
