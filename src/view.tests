@@ -50,6 +50,25 @@ test "a puzzle is as it was left after the menu or the rules" {
   expect player.press("a") == rules and player.press(escape) == before
 }
 
+test "the page of rules gives each one's name and form" {
+  var player = Player.new()
+  rows = player.press("?").lines().filter(row => row.contains("From ")).map(row => row.trim())
+  expect rows.join("\n") == """
+    ∧ intro        From A and B, get A ∧ B.
+    ∧ elim         From A ∧ B, get A, or get B.
+    ∨ intro        From A, get A ∨ B, or get B ∨ A.
+    ∨ elim         From A ∨ B and boxes [A … C] and [B … C], get C.
+    → intro        From a box [A … B], get A → B.
+    → elim         From A → B and A, get B.
+    ¬ intro        From a box [A … ⊥], get ¬A.
+    ¬ elim         From ¬A and A, get ⊥.
+    ⊥ elim         From ⊥, get anything.
+    ¬¬ elim        From ¬¬A, get A.
+    contradiction  From a box [¬A … ⊥], get A.
+    repeat         From A, get A.
+    """
+}
+
 test "a failed save is shown on every screen until it works" {
   var player = Player.new()
   Fs.free_bytes = 0
