@@ -2,6 +2,7 @@
 import sockets { FakeSignals }
 import system { FakeDisk, FakeEnv, FakeLog, FakeStdin, FakeStdout }
 import unix { FakeTerminal }
+import ./book
 
 with Env = FakeEnv.new(),
   Fs, Disk, FileInfo, FileControl = FakeDisk.new(),
@@ -49,7 +50,30 @@ test "a proof is saved as soon as it's complete, and the next run counts it" {
 
   Stdout.out.clear()
   Stdin.after(1s, "q")
-  expect main() == 0 and Stdout.out.contains("1 of 21 proved")
+  expect main() == 0 and Stdout.out.contains("1 of {book.puzzles.size} proved")
+}
+
+test "--folder says where proofs are saved, and where they're counted" {
+  run_as_written()
+  Env.arguments = ["--folder", "class/my proofs"]
+  Stdin.after(1s, "{first_puzzle_keys}q")
+  expect main() == 0 and not io.exists("completed-proofs")
+  expect io.list_names("class/my proofs") == ["swap-the-halves-1.txt"]
+
+  Stdout.out.clear()
+  Stdin.after(1s, "q")
+  expect main() == 0 and Stdout.out.contains("1 of {book.puzzles.size} proved")
+
+  Env.arguments = []
+  Stdout.out.clear()
+  Stdin.after(1s, "q")
+  expect main() == 0 and Stdout.out.contains("0 of {book.puzzles.size} proved")
+}
+
+test "a command line that's wrong is refused, and not ignored" {
+  run_as_written()
+  Env.arguments = each(["--folder"], ["--folder", ""], ["--fodler", "mine"], ["mine"])
+  expect main() == 2 and not Stdout.out.contains("Proof Step Nesting")
 }
 
 test "a proof that can't be saved is printed at the end" {

@@ -4,7 +4,6 @@
 import exec
 import io
 import net
-import settings
 import tasks
 import extra/tui
 
@@ -16,8 +15,15 @@ fn wait_for(terminal: net.Conn, edit screen: tui.Pane, text: Str) {
   }
 }
 
+// Only the built program is held to the limits in package.stet, so this tries both folders.
 fn main() {
-  program = settings.program("PROGRAM") else panic("PROGRAM isn't set")
+  program = Env.get("PROGRAM") else panic("PROGRAM isn't set")
+  play(exec.any_program(program, ["--folder", "class/mine"]), "class/mine")
+  if io.exists("completed-proofs") { panic("it made completed-proofs in spite of --folder") }
+  play(exec.any_program(program, []), "completed-proofs")
+}
+
+fn play(command: exec.Command, folder: Path) {
   options = exec.Start {
     input: :terminal,
     output: :terminal,
@@ -26,7 +32,7 @@ fn main() {
     input_permit: exec.any_input(),
   }
 
-  :started(child) = exec.start(program, options) else panic("it didn't start")
+  :started(child) = exec.start(command, options) else panic("it didn't start")
   terminal = Exec.stream(child, :input) else panic("it has no terminal")
   var screen = tui.Pane.new(80, 24, 0)
   wait_for(terminal, edit screen, "Proof Step Nesting")
@@ -35,7 +41,7 @@ fn main() {
 
   // Carrying each line in turn to the bottom wins, however they were dealt.
   terminal.add(" jj kk jj kk jj ".bytes)
-  wait_for(terminal, edit screen, "Proved! Saved as completed-proofs/swap-the-halves-1.txt")
+  wait_for(terminal, edit screen, "Proved! Saved as {folder.display()}/swap-the-halves-1.txt")
 
   // The last puzzle is the longest. Nesting each line under the one before makes the deepest proof.
   terminal.add("\x1b{"j".repeat(30)}\r".bytes)
@@ -47,6 +53,6 @@ fn main() {
   while tasks.limit_waits(10s, () => terminal.next()) is not none {}
   if not exec.wait_for_end(child) is :exited(0) { panic("it didn't end cleanly") }
 
-  saved = io.read_text("completed-proofs/swap-the-halves-1.txt")
+  saved = io.read_text("{folder}/swap-the-halves-1.txt")
   if not saved.contains("4   Q ∧ P   ∧ intro") { panic("it saved {saved}") }
 }
