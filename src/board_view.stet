@@ -67,6 +67,10 @@ fn statement_style(game: Game, focus: Focus, at: Size) -> Style {
 }
 
 fn verdict(standing: Standing) -> Run {
+  claim result.text.starts_with("  ✓") == (standing is :proved(_))
+  claim result.text.starts_with("  ?") == (standing is :waiting(_, _))
+  claim result.text.starts_with("  ✗") == (standing is :no_rule)
+
   match standing {
     :premise => Run { text: "    premise", style: styles.muted }
     :assumption => Run { text: "    assumption", style: styles.muted }

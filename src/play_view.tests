@@ -47,6 +47,43 @@ test "each line shows its boxes and its reason" {
   ]
 }
 
+// Line 6 comes before a line that it needs, and line 7 rests on it. The cursor is on line 8.
+fn gappy() -> Game {
+  rows = "given P ∧ Q\ngiven P → R\ngiven (R ∧ Q) → S\nP\nR\nR ∧ Q\nS\nQ"
+  arranged(puzzle_named("Dominoes"), notation.parse(rows))
+}
+
+fn texts_in(screen: Frame, has_style: fn(Style) -> Bool) -> List<Text> {
+  screen.runs()
+    .flat_map(row => row)
+    .filter(run => has_style(run.style))
+    .map(run => "{run.text.trim()}")
+}
+
+test "a line that rests on an unproved line is neither ticked nor counted as proved" {
+  screen = after_keys(gappy(), "", (50, 24))
+  rows = screen.text().lines().map(row => row.trim_end())
+  expect rows[0].ends_with("2 lines to prove")
+  expect rows[8..13] == [
+    "  4  P                ✓ ∧ elim 1",
+    "  5  R                ✓ → elim 2, 4",
+    "  6  R ∧ Q            ✗ no rule",
+    "  7  S                ? → elim 3, 6",
+    "▸ 8  Q                ✓ ∧ elim 1",
+  ]
+  expect texts_in(screen, style => style.color is :green).size == 3
+  expect texts_in(screen, style => style.color is :yellow) == ["? → elim 3, 6"]
+  expect texts_in(screen, style => style.color is :red) == ["✗ no rule"]
+}
+
+test "the lines that the cursor's line relies on are underlined, and both ends of a box" {
+  expect texts_in(after_keys(gappy(), "k"), style => style.underline) == ["(R ∧ Q) → S", "R ∧ Q"]
+
+  puzzle = puzzle_named("A first box")
+  screen = after_keys(arranged(puzzle, puzzle.original), "jjjjj")
+  expect texts_in(screen, style => style.underline) == ["P", "R"]
+}
+
 test "lines that the cursor can't see are dimmed" {
   runs = after_keys(leaky(), "").runs().flat_map(row => row)
   dimmed = runs.filter(run => run.style.dim).map(run => run.text)
