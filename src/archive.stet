@@ -66,6 +66,9 @@ fn save(folder: Path, finished: Finished) -> Text {
     path: Path = "{folder}/{name}"
     io.save_new(path, finished.text) catch io.Error { reason: :exists, .. } {
       if not is_copy_at(path, finished.text) { continue }
+
+      // An earlier try may have made this file, and then failed to get its name onto the disk.
+      io.sync_parent(path)
     }
 
     return name

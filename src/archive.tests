@@ -85,6 +85,29 @@ test "two players who save at once both keep their proofs, or are told" {
   expect texts.all(text => wanted.has(text))
 }
 
+fn expect_second_try_to_last(edit archive: Archive) {
+  archive.save_pending()
+  expect archive.latest_file(book.puzzles[0]) == "done/swap-the-halves-1.txt"
+
+  Disk.restart(0)  // The power fails, and all that wasn't synced is lost.
+  expect io.read_text("done/swap-the-halves-1.txt") == first_text
+}
+
+test "whatever failed, a proof that's saved on a second try survives a power cut" {
+  board = first_proof()
+  var archive = Archive.open("done")
+  simulate(() => archive.add(board))
+  expect_second_try_to_last(edit archive)
+}
+
+test "a file that's left by a failed sync isn't taken for saved" {
+  var archive = Archive.open("done")
+  Fs.syncs_before_failure = each(0..6)
+  archive.add(first_proof())
+  Fs.syncs_before_failure = none
+  expect_second_try_to_last(edit archive)
+}
+
 test "every puzzle has a plain file name of its own" {
   stems = book.puzzles.map(puzzle => stem_of(puzzle))
   expect Set.of(stems).size == stems.size

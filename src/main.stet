@@ -12,7 +12,13 @@ import ./archive { Archive }
 import ./view
 
 // No file is ever replaced or removed.
-claim never uses files except [io.list_names, io.read_text, io.make_folders, io.save_new]
+claim never uses files except [
+  io.list_names,
+  io.read_text,
+  io.make_folders,
+  io.save_new,
+  io.sync_parent,
+]
 
 // Order the statements of a proof, and nest them under assumptions, until every one follows.
 data Options {
