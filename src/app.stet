@@ -45,6 +45,11 @@ pub fn App.open_menu(edit self) { @is_playing = false }
 pub fn App.game(self) -> read Game { @games.get(@selected) else panic("no puzzle is open") }
 
 pub fn App.play(edit self, command: Command) {
+  // The command that wins hands that very board to the archive.
+  claim if (old @games).get(@selected) is some(was) and @games.get(@selected) is some(now) {
+    if now.board.is_won() and not was.board.is_won() { Archive.add(_, now.board) called }
+  }
+
   edit game = @games.get(@selected) else panic("no puzzle is open")
   was_won = game.board.is_won()
   game.play(command)

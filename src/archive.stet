@@ -34,6 +34,14 @@ pub fn Archive.latest_file(self, puzzle: Puzzle) -> Text? {
 pub fn Archive.add(edit self, board: Board) {
   proved require checker.is_valid(board.lines, board.puzzle.goal)
 
+  // This board's proof has been saved, or else it's kept and there's a problem to report.
+  claim if transcript.write(board.puzzle.title, board.puzzle.goal, board.lines) returns written {
+    (any save(_, saved) returned _ { saved.text == written })
+      or (@problem is not none and any kept in @unsaved { kept.text == written })
+  }
+
+  claim every waiting in old @unsaved { @unsaved.has(waiting) or save(_, waiting) returned _ }
+
   stem = stem_of(board.puzzle)
   text = transcript.write(board.puzzle.title, board.puzzle.goal, board.lines)
   @solved_stems.add(stem)
@@ -44,7 +52,12 @@ pub fn Archive.add(edit self, board: Board) {
 
 // A proof that can't be saved is kept for the next try.
 pub fn Archive.save_pending(edit self) {
+  claim every waiting in old @unsaved { @unsaved.has(waiting) or save(_, waiting) returned _ }
+  claim (@problem is none) == @unsaved.is_empty()
+
   while @unsaved.first() is some(finished) {
+    invariant every waiting in old @unsaved { @unsaved.has(waiting) or save(_, waiting) returned _ }
+
     @latest_files[finished.stem] = save(@folder, finished) catch e {
       @problem = "{e}"
       return
@@ -58,6 +71,11 @@ pub fn Archive.save_pending(edit self) {
 
 // Saves the proof under the first free number, unless it's already there, and returns its name.
 fn save(folder: Path, finished: Finished) -> Text {
+  claim if succeeds {
+    (any io.save_new(_, contents, _) returned _ { contents == finished.text.bytes })
+      or (is_copy_at(_, finished.text) returned true and io.sync_parent returned _)
+  }
+
   io.make_folders(folder)
   var number = 0
   loop {
@@ -77,6 +95,10 @@ fn save(folder: Path, finished: Finished) -> Text {
 
 // A file that can't be read is no proof of a copy, and at worst the proof is then saved twice.
 fn is_copy_at(path: Path, text: Str) -> Bool {
+  claim if result {
+    any io.read_text(_, _) returned contents { contents == text }
+  }
+
   (io.read_text(path, max_bytes: text.size) == text) catch _ { false }
 }
 
