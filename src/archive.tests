@@ -68,6 +68,14 @@ test "proofs wait while the disk is full" {
   expect archive.latest_file(book.puzzles[0]) == "done/swap-the-halves-2.txt"
 }
 
+test "an earlier proof's file isn't named for one that's unsaved, which waits only once" {
+  var archive = Archive.open("done")
+  archive.add(first_proof())
+  Fs.free_bytes = 0
+  for _ in 0..2 { archive.add(second_proof()) }
+  expect archive.latest_file(book.puzzles[0]) is none and archive.unsaved.size == 1
+}
+
 test "two players who save at once both keep their proofs, or are told" {
   boards = [first_proof(), second_proof()]
   told = simulate(() => tasks.map(boards, board => {

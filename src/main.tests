@@ -84,6 +84,23 @@ test "a proof that can't be saved is printed at the end" {
   expect Log.lines.any(line => line.contains("weren't saved"))
 }
 
+test "a proof that can't be saved is printed after Ctrl-C or a signal too" {
+  run_as_written()
+  Fs.free_bytes = 0
+  Stdin.after(1s, first_puzzle_keys)
+  if each(true, false) { Stdin.after(2s, "\x03") } else { Signals.after(2s, each(:term, :hup)) }
+  expect main() == 1 and Stdout.out.contains("Goal: Q ∧ P\n\n1   P ∧ Q   premise\n")
+}
+
+test "a proof that wasn't saved gets a last try at the end" {
+  run_as_written()
+  Fs.failing_syncs = 1
+  Stdin.after(1s, first_puzzle_keys)
+  Stdin.after(2s, "q")
+  expect main() == 0 and Stdout.out.contains("Not saved")
+  expect io.list_names("completed-proofs") == ["swap-the-halves-1.txt"]
+}
+
 test "a folder that can't be read is reported before the game starts" {
   run_as_written()
   io.save("completed-proofs", "not a folder")

@@ -76,6 +76,9 @@ test "a failed save is shown on every screen until it works" {
   screen = player.win()
   expect screen.contains("Not saved") and not screen.contains("Saved as")
   expect player.press(escape).contains("Not saved")
+  rules = player.press("?")
+  expect rules.contains("The rules") and rules.contains("Not saved")
+  _ = player.press("?")
   Fs.free_bytes = 10_000
   expect not player.press("s").contains("Not saved")
   expect player.press("\r").contains("Proved! Saved as done/swap-the-halves-1.txt")
