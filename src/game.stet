@@ -17,6 +17,9 @@ pub type Game {
   pub readonly refusal: Text? = none,
   past: List<Turn> = [],
 }
+  // A board keeps its own puzzle's statements, so it matters that the puzzle is never swapped.
+  claim every method { @board.puzzle == old @board.puzzle }
+  claim every turn in @past { turn.board.puzzle == @board.puzzle }
 
 pub fn Game.new(puzzle: Puzzle, edit rng: random.Rng) -> Game {
   board = Board.deal(puzzle, edit rng)
@@ -31,6 +34,8 @@ pub fn Game.redeal(edit self, edit rng: random.Rng) {
 
 // Once the puzzle is won, only the cursor moves.
 pub fn Game.play(edit self, command: Command) {
+  claim if (old @board).is_won() { @board == old @board }
+
   @refusal = none
   match command {
     :move(:up) if not @is_holding => if @cursor > 0 { @cursor -= 1 }
