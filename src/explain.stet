@@ -11,6 +11,9 @@ pub data Explanation { text: Text, is_misuse: Bool = false }
 pub fn line(lines: [Line], at: Size, standing: Standing) -> Explanation {
   proved require is_well_nested(lines)
 
+  // A misuse that's found is never passed over, and nothing else is called one.
+  claim result.is_misuse == (standing is :no_rule and misuse.find(lines, at) is not none)
+
   match standing {
     :premise => Explanation { text: "A premise is given. Every line can rely on it." }
     :assumption => Explanation { text: assumption(lines, at) }

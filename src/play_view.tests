@@ -1,5 +1,6 @@
 import system { FakeDisk }
 import extra/tui { Frame }
+import ./moves
 import ./notation
 import ./solver { arranged, dealt, puzzle_named, winning_keys }
 import ./book
@@ -130,6 +131,24 @@ test "a line that has left an outer box is told so in red, and wins once it's ba
     "ended at line 5.",
   ]
   expect after_keys(game, "k\x1b[C").text().contains("Proved!")
+}
+
+test "whichever step leaves its box, the whole of a misuse fits on an ordinary terminal" {
+  var misuses = 0
+  for puzzle in book.puzzles {
+    for at, step in puzzle.original {
+      if step.role is not :step or step.level == 0 { continue }
+      lines = moves.apply(puzzle.original, at, :out_of_box).lines
+      explanation = explain.line(lines, at, standing.of_lines(lines)[at])
+      if not explanation.is_misuse { continue }
+
+      screen = after_keys(arranged(puzzle, lines), "k".repeat(lines.size - 1 - at))
+      expect texts_in(screen, style => style.color is :red).join(" ").ends_with(explanation.text)
+      misuses += 1
+    }
+  }
+
+  expect misuses >= 68  // The book may grow.
 }
 
 test "assuming everything doesn't win, and the screen says why" {
