@@ -38,6 +38,20 @@ test "it says so if there's no terminal" {
   expect main() == 1 and Log.lines.any(line => line.contains("can't use the terminal"))
 }
 
+test "another run gets another deal" {
+  run_as_written()
+  var screens = Set<Text>()
+  for _ in 0..2 {
+    Stdout.out.clear()
+    Stdin.after(1s, "{"j".repeat(20)}\r")  // This puzzle has millions of deals.
+    Stdin.after(2s, "q")
+    expect main() == 0
+    screens.add(Stdout.out.utf8_lossy())
+  }
+
+  expect screens.size == 2
+}
+
 // Wins the first puzzle however it was dealt, by carrying each line in turn to the bottom.
 const first_puzzle_keys = "\r jj kk jj kk jj "
 

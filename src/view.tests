@@ -29,6 +29,55 @@ test "the menu lists what each puzzle proves" {
   expect player.press("j\x1b[B\r").contains("Goal: P → R")
 }
 
+test "j and k stop at the ends of the menu, and Space opens a puzzle" {
+  var player = Player.new()
+  _ = player.press("jjkkk ")
+  expect player.app.game().board.puzzle == book.puzzles[0]
+
+  _ = player.press(escape)
+  _ = player.press("{"j".repeat(book.puzzles.size + 1)} ")
+  expect player.app.game().board.puzzle == book.puzzles[book.puzzles.size - 1]
+}
+
+test "the menu ticks just the puzzles that have a saved proof" {
+  io.make_folders("done")
+  io.save("done/dominoes-2.txt", "a proof")
+  var player = Player.new()
+  screen = player.press("")
+  expect screen.count("✓") == 1 and screen.contains("✓  2 Dominoes")
+}
+
+test "h, j, k and l do what the arrows do" {
+  (up, down, right, left) = each(("k", "j", "l", "h"), ("\x1b[A", "\x1b[B", "\x1b[C", "\x1b[D"))
+  var player = Player.new()
+  _ = player.press("jj\ra{down}{down}{up}{right}")
+  expect player.app.game().board.lines.map(line => line.depth()) == [0, 0, 1, 1, 0, 0]
+  _ = player.press(left)
+  expect player.app.game().board.lines.map(line => line.depth()) == [0, 0, 1, 0, 0, 0]
+}
+
+test "u takes back a move, with its cursor, and puts the line down" {
+  var player = Player.new()
+  before = player.press("jj\rj")
+  expect player.press(" j") != before
+  expect player.press("u") == before
+}
+
+test "r deals the same puzzle again, and u takes that back" {
+  var player = Player.new()
+  before = player.press("jj\ra")
+  _ = player.press("r")
+  expect player.app.game().board.puzzle == book.puzzles[2]
+  expect player.app.game().board.lines.all(line => line.depth() == 0)
+  expect player.press("u") == before
+}
+
+test "Enter doesn't leave a puzzle that isn't won" {
+  var player = Player.new()
+  before = player.press("\r")
+  expect player.press("\r") == before
+}
+
 test "Enter leads through the whole book, and back to the menu" {
   var player = Player.new()
   for puzzle in book.puzzles {
