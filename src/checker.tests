@@ -15,6 +15,14 @@ test "a reason names its rule, lines and boxes" {
   expect last_reason("given P ∨ Q\n| assume Q\n| R\n| assume P\n| R\nR") == "∨ elim 1, 4–5, 2–3"
 }
 
+test "of the reasons that fit, lines come before boxes, and then the fewest and nearest" {
+  expect last_reason("given R\ngiven R → (P → P)\n| assume P\nP → P") == "→ elim 2, 1"
+  expect last_reason("given P ∧ Q\ngiven R\ngiven R → P\nP") == "∧ elim 1"
+  expect last_reason("given P ∨ P\n| assume Q\n| assume P\n| Q → Q\nQ → Q") == "→ intro 2–2"
+  expect last_reason("given P\ngiven P ∧ Q\nP") == "∧ elim 2"
+  expect last_reason("| assume P\n| assume P\nP → P") == "→ intro 2–2"
+}
+
 test "an assumption can't be used after its box has ended" {
   expect last_reason("given P → Q\n| assume P\n| Q") == "→ elim 1, 2"
   expect last_reason("given P → Q\n| assume P\nQ") is none

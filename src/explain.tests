@@ -148,7 +148,19 @@ test "a line that nothing gives is offered a way to get it" {
   }
 }
 
+test "the way that's offered suits the statement" {
+  (statement, way) = each(
+    ("P", "It may come out of a longer statement, or be an assumption."),
+    ("⊥", "One way to get it is from a statement and its denial."),
+    ("¬P", "One way to get it is from a box that assumes P and ends with ⊥."),
+    ("P ∧ Q", "One way to get it is from both P and Q."),
+    ("P ∨ Q", "One way to get it is from either P or Q."),
+  )
+  expect explained(statement, 1).text == "No single rule gives this from what it can see. {way}"
+}
+
 test "an assumption says how far it reaches" {
+  expect explained("given R; | assume P; | Q; R", 2).text.contains("its box, at line 3.")
   expect explained("| assume P; | Q; R", 1).text
     == "P is assumed only to the end of its box, at line 2. "
       + "As a whole, the box says that it leads to Q."

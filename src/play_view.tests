@@ -85,6 +85,10 @@ test "the lines that the cursor's line relies on are underlined, and both ends o
   expect texts_in(screen, style => style.underline) == ["P", "R"]
 }
 
+test "the goal stands out, in the header and on its line" {
+  expect texts_in(after_keys(gappy(), ""), style => style == styles.goal) == ["S", "S"]
+}
+
 test "lines that the cursor can't see are dimmed" {
   runs = after_keys(leaky(), "").runs().flat_map(row => row)
   dimmed = runs.filter(run => run.style.dim).map(run => run.text)

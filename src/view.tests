@@ -118,6 +118,12 @@ test "the page of rules gives each one's name and form" {
     """
 }
 
+test "the page of rules says what each mark means" {
+  var player = Player.new()
+  expect player.press("?")
+    .contains("✓ proved    ? follows, but from a line that isn't proved    ✗ doesn't follow")
+}
+
 test "a failed save is shown on every screen until it works" {
   var player = Player.new()
   Fs.free_bytes = 0
