@@ -43,8 +43,8 @@ fn play(command: exec.Command, folder: Path) {
   terminal.add(" jj kk jj kk jj ".bytes)
   wait_for(terminal, edit screen, "Proved! Saved as {folder.display()}/swap-the-halves-1.txt")
 
-  // The last puzzle is the longest. Nesting each line under the one before makes the deepest proof.
-  terminal.add("\x1b{"j".repeat(30)}\r".bytes)
+  // The 21st puzzle is the longest. Nesting each line under the one before makes the deepest proof.
+  terminal.add("\x1b{"j".repeat(20)}\r".bytes)
   for depth in 0..12 { terminal.add("{"l".repeat(depth)}aj".bytes) }
   wait_for(terminal, edit screen, "{"└─".repeat(11)}[─")
   terminal.add("q".bytes)
