@@ -8,10 +8,11 @@ None.
 2. I never win with a goal that doesn't follow from the premises, or that stands only inside an assumption.
 3. Any valid arrangement wins, whether or not it matches the original.
 4. No move adds, loses or changes a statement or a premise.
-5. Every puzzle can be won with the keys, and none is dealt already won.
+5. Every puzzle can be won with the keys, and none is dealt already won. A deal always ends.
 6. A proof that I complete is saved with its rules and line references, or I'm told that it wasn't. Saving never replaces an earlier proof.
 7. If a line fails only because it relies on a line or a completed box inside a box that has ended, I'm told so.
 8. What I'm told then is true: the rule fits those references, the one that's named is out of sight, and that assumption's box ended at that line.
+9. A line is ticked only if it rests on no unproved line, and the rule that's named beside it is one that gives it.
 
 ## Other rules
 - There are twelve rules, for classical logic: intro and elim for each of ∧, ∨, → and ¬, with ⊥ for a contradiction, ⊥ elim, ¬¬ elim, proof by contradiction and repeat. Shortcuts such as modus tollens don't count as a single rule.
@@ -25,5 +26,6 @@ None.
 - A puzzle is won the moment that it's complete, even while a line is being carried. After that its lines stay put until it's dealt again.
 - An unfinished puzzle is kept while the program runs, but not between runs.
 - A different proof of a solved puzzle is saved under the next free number. The same proof isn't saved again.
+- A puzzle that's won is ticked in the menu for the rest of that run, even if its proof couldn't be saved.
 - A proof that can't be saved is reported on every screen, and s tries again. If it's still unsaved at the end, it's printed, and the exit code is 1.
 - If the folder of proofs exists but can't be listed, the program says so and doesn't start.

@@ -12,7 +12,7 @@ A logic puzzle for the terminal. You're dealt the statements of a short proof ab
     → elim 2, 4 would give this, but line 4 is under the assumption P, whose box
     ended at line 4.
 
-There are 21 puzzles, from swapping the halves of an "and" to De Morgan's laws. They're written out in src/book.txt, where you can add more.
+There are 21 puzzles, from swapping the halves of an "and" to De Morgan's laws. They're written out in src/book.txt, where you can add more. The build stops, and names the puzzle, if its proof isn't complete, its premises don't come first, or it's won in every order. Run `stet test` too, which checks that it fits the screen and that its title makes a file name of its own.
 
 ## Running it
 It needs a terminal that shows UTF-8, and is at its best with 80 columns and 24 rows or more.
@@ -36,12 +36,20 @@ A line is marked ✓ if it's proved, ? if it follows from a line that isn't prov
 A completed proof is saved at once, with its rules and line references, in a text file such as contraposition-1.txt. The menu ticks each puzzle that has such a file.
 
 ## What's proved
-- A reason that's found for a line cites only earlier lines in its own or enclosing boxes, or completed boxes as a whole. If a rule gives the line from those, a reason is found.
-- If no rule gives a line, but one would from earlier lines or completed boxes that it can't see, that mistake is found, and a reason that cites a hidden box comes first. The rule fits its references, the one that's picked out is out of sight, and the box directly around that one ended where it's said to. Putting this into words on the screen is only tested.
-- An arrangement wins exactly when every line follows in that way and the goal stands outside every assumption. No puzzle is dealt already won.
-- In any arrangement that wins, the goal is true whenever the premises are. That's judged by truth tables, so it doesn't take the rules or the boxes on trust.
-- No deal, move or undo adds, loses or changes a statement or a premise, and every box begins with an assumption.
-- Only an arrangement that wins is written out to be saved. The program's only way to write a file is one that refuses a name that's taken.
+Each of these is about calls that return, and says where its proof stops.
 
-## What's only tested
-That each rule accepts all that its textbook form does and no shortcut, that every puzzle can be won with the keys, and that the premises stay on top. So are the screens, the explanations' wording, the choice among other reasons and references that fit, the text of a saved proof, and that it reaches the disk or is reported. Indexes and sizes are checked at run time.
+- **What a line may use.** A reason that's found for a line cites only earlier lines in its own or enclosing boxes, or completed boxes as a whole. If a rule gives the line from those, a reason is found. The choice among several that fit is only tested.
+- **The rules.** The twelve rules accept all that their textbook forms in src/textbook.stet do, and nothing else, and the rule that's picked is one that fits. The name and the description that are printed for each are only tested.
+- **Winning.** An arrangement wins exactly when every line follows by a textbook rule from what it may use, and the goal stands outside every assumption.
+- **The marks.** A line gets ✓ exactly when a rule gives it from premises, assumptions and lines that have ✓, where a box counts as its last line. Otherwise it gets ? if a rule gives it, and the line that it waits for is one that it needs and that isn't proved. If no rule does, it gets ✗. That each mark is drawn beside the right line is only tested.
+- **Nothing false is accepted.** In any arrangement that wins, the goal is true whenever the premises are. In any arrangement at all, a line with ✓ is true whenever the premises and the assumptions over it are. Both are judged by truth tables, so they don't take the rules on trust, and the first doesn't trust the boxes either.
+- **A misused assumption.** If no rule gives a line, but one would from earlier lines or completed boxes that it can't see, that mistake is found, and the line's explanation is flagged as a misuse. A reason that cites a hidden box comes first. The rule fits its references, the one that's picked out is out of sight, and the box directly around that one ended where it's said to. The other ties, and putting this into words on the screen, are only tested.
+- **Dealing.** A deal always ends, and is never already won. That there's an order to deal is checked for each puzzle when the program is built.
+- **Moving.** No deal, move or undo adds, loses or changes a statement or a premise, or changes a game's puzzle. Every box begins with an assumption, and no move or undo disturbs a proof that's won. It's only tested that each move does what the table above says, that the premises stay on top, and that the moves reach every arrangement, so that every puzzle can be won.
+- **Saving.** Only an arrangement that wins is written out, and the move that wins always tries to save it. Its text is then saved in a new file, or found in an old one, or kept with a problem to report, and a proof that's kept stays until it's saved. The program's only way to write a file is one that refuses a name that's taken. It's only tested that the text, the file's name and its folder are right, that the file survives a power cut, and that the problem is shown and the proof printed at the end.
+
+## What else is only tested
+The screens, the keys, the menu, the command line and the exit codes, and reading and writing formulas.
+
+## What's checked at run time
+Indexes and sizes, and a few facts that only a bug could break, such as that a puzzle is open when a move is made.
