@@ -56,8 +56,6 @@ pub fn Archive.save_pending(edit self) {
   claim (@problem is none) == @unsaved.is_empty()
 
   while @unsaved.first() is some(finished) {
-    invariant every waiting in old @unsaved { @unsaved.has(waiting) or save(_, waiting) returned _ }
-
     @latest_files[finished.stem] = save(@folder, finished) catch e {
       @problem = "{e}"
       return

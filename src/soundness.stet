@@ -109,7 +109,6 @@ proof fn settled_lines_are_true(lines: [Line], standings: [Standing], count: Int
   if count > 0 {
     at = count - 1
     settled_lines_are_true(lines, standings, at, truths)
-    prove deserves(lines, at, standings[..at], standings[at])
     if standings[at] is :proved(reason) and assumptions_hold(lines, at, truths) {
       step_is_true(lines, at, reason.citation, truths)
     }

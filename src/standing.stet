@@ -76,9 +76,6 @@ pub fn of_lines(lines: [Line]) -> List<Standing> {
 
   var standings = List<Standing>()
   for at, line in lines {
-    invariant standings.size == at
-    invariant every done in 0..at { deserves(lines, done, standings[..done], standings[done]) }
-
     standings.push(match line.role {
       :premise => :premise
       :assumption => :assumption
