@@ -36,7 +36,7 @@ A line is marked ✓ if it's proved, ? if it follows from a line that isn't prov
 A completed proof is saved at once, with its rules and line references, in a text file such as contraposition-1.txt. The menu ticks each puzzle that has such a file.
 
 ## What's proved
-Each of these is about calls that return, and says where its proof stops.
+Each of these says where its proof stops. None rules out a panic, and only a deal is proved to end.
 
 - **What a line may use.** A reason that's found for a line cites only earlier lines in its own or enclosing boxes, or completed boxes as a whole. If a rule gives the line from those, a reason is found. The choice among several that fit is only tested.
 - **The rules.** The twelve rules accept all that their textbook forms in src/textbook.stet do, and nothing else, and the rule that's picked is one that fits. The name and the description that are printed for each are only tested.
