@@ -23,6 +23,22 @@ fn Player.press(edit self, keys: Str) -> Text {
 
 fn Player.win(edit self) -> Text { @press(solver.winning_keys(@app.game())) }
 
+// The first puzzle has two proofs, which differ in the half that they take out first.
+table Half | statement: Str {
+  left     | "P"
+  right    | "Q"
+}
+
+// Deals the first puzzle until only its goal is out of place, and carries that to the bottom.
+fn Player.win_by(edit self, first: Half) -> Text {
+  while @app.game().board.lines[1..3].map(line => line.formula.text())
+      != ["Q ∧ P", first.statement] {
+    _ = @press("r")
+  }
+
+  @press(" jj")
+}
+
 test "the menu lists what each puzzle proves" {
   var player = Player.new()
   expect player.press("").contains("3 A first box           P → Q, Q → R ⊢ P → R")
@@ -137,6 +153,29 @@ test "a failed save is shown on every screen until it works" {
   Fs.free_bytes = 10_000
   expect not player.press("s").contains("Not saved")
   expect player.press("\r").contains("Proved! Saved as done/swap-the-halves-1.txt")
+}
+
+test "after a second try, the file that's named holds the proof on the screen" {
+  var player = Player.new()
+  Fs.free_bytes = 0
+  _ = player.press("\r")
+  for first in [Half.left, Half.right, Half.left] { _ = player.win_by(first) }
+
+  Fs.free_bytes = 10_000
+  expect player.press("s").contains("Saved as done/swap-the-halves-1.txt")
+  expect io.read_text("done/swap-the-halves-1.txt").contains("2   P ")
+}
+
+test "a proof that's still unsaved isn't given the file of an earlier one" {
+  var player = Player.new()
+  Fs.free_bytes = 0
+  _ = player.press("\r")
+  for first in Half.all { _ = player.win_by(first) }
+
+  Fs.free_bytes = 200  // There's room for one of them.
+  screen = player.press("s")
+  expect io.list_names("done").size == 1
+  expect screen.contains("Not saved") and not screen.contains("Saved as")
 }
 
 test "q quits from every screen" {
