@@ -3,6 +3,7 @@ import system { FakeDisk }
 import ./archive { Archive }
 import ./book
 import ./solver
+import ./transcript
 
 with Fs, Disk, FileInfo, FileControl = FakeDisk.new()
 
@@ -176,6 +177,33 @@ test "a proof that's still unsaved isn't given the file of an earlier one" {
   screen = player.press("s")
   expect io.list_names("done").size == 1
   expect screen.contains("Not saved") and not screen.contains("Saved as")
+}
+
+type Event = win(Half) | free_bytes(u8) | try_again
+
+test "whatever is won and retried, the screen says truly where that proof is" (
+  events: List<Event>,
+) {
+  var player = Player.new()
+  Fs.free_bytes = 0
+  _ = player.press("\r")
+  _ = player.win_by(:left)
+  for event in events {
+    match event {
+      :win(first) => _ = player.win_by(first)
+      :free_bytes(count) => Fs.free_bytes = count  // That's room for one proof at most.
+      :try_again => _ = player.press("s")
+    }
+
+    board = player.app.game().board
+    proof_text = transcript.write(board.puzzle.title, board.puzzle.goal, board.lines)
+    screen = player.press("")
+    if screen.cut_text("Saved as ") is (_, some(rest)) {
+      expect Fs.files.get(rest.cut('\n').0.trim()) == proof_text.bytes
+    } else {
+      expect screen.contains("Not saved")
+    }
+  }
 }
 
 test "q quits from every screen" {
