@@ -11,8 +11,8 @@ pub data Finished { stem: Text, text: Text }
 pub type Archive {
   folder: Path,
   solved_stems: Set<Text>,
-  // The file that holds each puzzle's latest proof from this run, once that's saved.
-  latest_files: Map<Text, Text> = Map(),
+  // The file that each proof from this run was saved in, by the proof's text.
+  files: Map<Text, Text> = Map(),
   pub readonly unsaved: List<Finished> = [],
   // Why the proofs in `unsaved` are still there.
   pub readonly problem: Text? = none,
@@ -26,8 +26,10 @@ pub fn Archive.open(folder: Path) -> Archive {
 
 pub fn Archive.has_solved(self, puzzle: Puzzle) -> Bool { @solved_stems.has(stem_of(puzzle)) }
 
-pub fn Archive.latest_file(self, puzzle: Puzzle) -> Text? {
-  name = try @latest_files.get(stem_of(puzzle))
+pub fn Archive.file_of(self, board: Board) -> Text? {
+  proved require checker.is_valid(board.lines, board.puzzle.goal)
+
+  name = try @files.get(transcript.write(board.puzzle.title, board.puzzle.goal, board.lines))
   "{@folder.display()}/{name}"
 }
 
@@ -45,7 +47,7 @@ pub fn Archive.add(edit self, board: Board) {
   stem = stem_of(board.puzzle)
   text = transcript.write(board.puzzle.title, board.puzzle.goal, board.lines)
   @solved_stems.add(stem)
-  _ = @latest_files.swap_remove(stem)
+  _ = @files.swap_remove(text)  // Its file may have been removed since.
   @unsaved.push_unique(Finished { stem, text })
   @save_pending()
 }
@@ -56,7 +58,7 @@ pub fn Archive.save_pending(edit self) {
   claim (@problem is none) == @unsaved.is_empty()
 
   while @unsaved.first() is some(finished) {
-    @latest_files[finished.stem] = save(@folder, finished) catch e {
+    @files[finished.text] = save(@folder, finished) catch e {
       @problem = "{e}"
       return
     }

@@ -30,7 +30,7 @@ test "a proof is saved, and a later run knows that its puzzle is solved" {
   var archive = Archive.open("done")
   expect not archive.has_solved(book.puzzles[0]) and not io.exists("done")
   archive.add(first_proof())
-  expect archive.latest_file(book.puzzles[0]) == "done/swap-the-halves-1.txt"
+  expect archive.file_of(first_proof()) == "done/swap-the-halves-1.txt"
   expect io.read_text("done/swap-the-halves-1.txt") == first_text
 
   later = Archive.open("done")
@@ -42,7 +42,7 @@ test "a different proof gets a file of its own, and the same proof doesn't" {
   for board in [first_proof(), second_proof(), first_proof()] { archive.add(board) }
   expect io.list_names("done") == ["swap-the-halves-1.txt", "swap-the-halves-2.txt"]
   expect io.read_text("done/swap-the-halves-1.txt") == first_text
-  expect archive.latest_file(book.puzzles[0]) == "done/swap-the-halves-1.txt"
+  expect archive.file_of(first_proof()) == "done/swap-the-halves-1.txt"
 }
 
 test "whatever already has the name is left alone" {
@@ -60,12 +60,12 @@ test "proofs wait while the disk is full" {
   archive.add(first_proof())
   archive.add(second_proof())
   expect archive.unsaved.size == 2 and archive.problem is not none
-  expect archive.latest_file(book.puzzles[0]) is none
+  expect archive.file_of(second_proof()) is none
 
   Fs.free_bytes = 10_000
   archive.save_pending()
   expect archive.unsaved.is_empty() and archive.problem is none
-  expect archive.latest_file(book.puzzles[0]) == "done/swap-the-halves-2.txt"
+  expect archive.file_of(second_proof()) == "done/swap-the-halves-2.txt"
 }
 
 test "an earlier proof's file isn't named for one that's unsaved, which waits only once" {
@@ -73,7 +73,16 @@ test "an earlier proof's file isn't named for one that's unsaved, which waits on
   archive.add(first_proof())
   Fs.free_bytes = 0
   for _ in 0..2 { archive.add(second_proof()) }
-  expect archive.latest_file(book.puzzles[0]) is none and archive.unsaved.size == 1
+  expect archive.file_of(second_proof()) is none and archive.unsaved.size == 1
+}
+
+test "a file that has been removed isn't named if its proof can't be saved again" {
+  var archive = Archive.open("done")
+  archive.add(first_proof())
+  io.remove("done/swap-the-halves-1.txt")
+  Fs.free_bytes = 0
+  archive.add(first_proof())
+  expect archive.file_of(first_proof()) is none
 }
 
 test "two players who save at once both keep their proofs, or are told" {
@@ -95,7 +104,7 @@ test "two players who save at once both keep their proofs, or are told" {
 
 fn expect_second_try_to_last(edit archive: Archive) {
   archive.save_pending()
-  expect archive.latest_file(book.puzzles[0]) == "done/swap-the-halves-1.txt"
+  expect archive.file_of(first_proof()) == "done/swap-the-halves-1.txt"
 
   Disk.restart(0)  // The power fails, and all that wasn't synced is lost.
   expect io.read_text("done/swap-the-halves-1.txt") == first_text

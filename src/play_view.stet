@@ -65,7 +65,7 @@ fn status(game: Game, standings: [Standing], archive: Archive) {
   if game.refusal is some(refusal) { return ui.text(refusal, style: styles.warning) }
 
   if game.board.is_won() {
-    saved = archive.latest_file(game.board.puzzle).map(file => " Saved as {file}") else ""
+    saved = archive.file_of(game.board).map(file => " Saved as {file}") else ""
     ui.text("Proved!{saved}", style: Style { ..styles.good, bold: true })
   } else if standings.all(each => each.is_settled()) {
     ui.text(
