@@ -68,6 +68,16 @@ test "proofs wait while the disk is full" {
   expect archive.file_of(second_proof()) == "done/swap-the-halves-2.txt"
 }
 
+test "a proof that can't be saved doesn't hold up one that can" {
+  long = puzzle_named("De Morgan's last law")
+  var archive = Archive.open("done")
+  Fs.free_bytes = 200
+  archive.add(arranged(long, long.original).board)
+  archive.add(first_proof())
+  expect io.list_names("done") == ["swap-the-halves-1.txt"]
+  expect archive.unsaved.size == 1 and archive.problem is not none
+}
+
 test "an earlier proof's file isn't named for one that's unsaved, which waits only once" {
   var archive = Archive.open("done")
   archive.add(first_proof())
