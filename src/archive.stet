@@ -36,10 +36,12 @@ pub fn Archive.file_of(self, board: Board) -> Text? {
 pub fn Archive.add(edit self, board: Board) {
   proved require checker.is_valid(board.lines, board.puzzle.goal)
 
-  // This board's proof has been saved, or else it's kept and there's a problem to report.
+  // This board's proof has been saved, or else that was tried, and it's kept with a problem to
+  // report.
   claim if transcript.write(board.puzzle.title, board.puzzle.goal, board.lines) returns written {
     (any save(_, saved) returned _ { saved.text == written })
-      or (@problem is not none and any kept in @unsaved { kept.text == written })
+      or (@problem is not none
+        and any kept in @unsaved { kept.text == written and save(_, kept) failed })
   }
 
   claim every waiting in old @unsaved { @unsaved.has(waiting) or save(_, waiting) returned _ }
@@ -54,7 +56,10 @@ pub fn Archive.add(edit self, board: Board) {
 
 // A proof that can't be saved is kept for the next try.
 pub fn Archive.save_pending(edit self) {
-  claim every waiting in old @unsaved { @unsaved.has(waiting) or save(_, waiting) returned _ }
+  claim every waiting in old @unsaved {
+    save(_, waiting) returned _ or (save(_, waiting) failed and @unsaved.has(waiting))
+  }
+
   claim (@problem is none) == @unsaved.is_empty()
 
   while @unsaved.first() is some(finished) {
