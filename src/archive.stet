@@ -54,7 +54,7 @@ pub fn Archive.add(edit self, board: Board) {
   @save_pending()
 }
 
-// A proof that can't be saved is kept for the next try.
+// A proof that can't be saved is kept for the next try, and doesn't hold up the others.
 pub fn Archive.save_pending(edit self) {
   claim every waiting in old @unsaved {
     save(_, waiting) returned _ or (save(_, waiting) failed and @unsaved.has(waiting))
@@ -62,16 +62,14 @@ pub fn Archive.save_pending(edit self) {
 
   claim (@problem is none) == @unsaved.is_empty()
 
-  while @unsaved.first() is some(finished) {
+  @problem = none
+  for finished in replace(edit @unsaved, []) {
     @files[finished.text] = save(@folder, finished) catch e {
       @problem = "{e}"
-      return
+      @unsaved.push(finished)
+      continue
     }
-
-    _ = @unsaved.remove(0)
   }
-
-  @problem = none
 }
 
 // Saves the proof under the first free number, unless it's already there, and returns its name.
