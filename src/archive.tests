@@ -45,6 +45,15 @@ test "a different proof gets a file of its own, and the same proof doesn't" {
   expect archive.file_of(first_proof()) == "done/swap-the-halves-1.txt"
 }
 
+test "the same proof isn't saved again after an earlier file is removed" {
+  var archive = Archive.open("done")
+  for board in [first_proof(), second_proof()] { archive.add(board) }
+  io.remove("done/swap-the-halves-1.txt")
+  archive.add(second_proof())
+  expect io.list_names("done") == ["swap-the-halves-2.txt"]
+  expect archive.file_of(second_proof()) == "done/swap-the-halves-2.txt"
+}
+
 test "whatever already has the name is left alone" {
   io.make_folders("done/swap-the-halves-1.txt")
   io.save("done/swap-the-halves-2.txt", first_text + "My notes")
