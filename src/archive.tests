@@ -54,6 +54,35 @@ test "the same proof isn't saved again after an earlier file is removed" {
   expect archive.file_of(second_proof()) == "done/swap-the-halves-2.txt"
 }
 
+type FileNumber = Int where 1 <= it <= 4
+type Occupant = this_proof | other_text
+
+fn contents_of(folder: Path) -> Map<Text, Text> {
+  Map.of(io.list_names(folder), name => (name, io.read_text("{folder}/{name}")))
+}
+
+test "whatever the folder holds, it gains the proof just if it lacks it, and nothing else changes" (
+  files: List<(FileNumber, Occupant)>,
+) {
+  io.make_folders("done")
+  for (number, occupant) in files {
+    text = if occupant is :this_proof { first_text } else { "My notes" }
+    io.save("done/swap-the-halves-{number}.txt", text)
+  }
+
+  var wanted = contents_of("done")
+  if not wanted.values().has(first_text) {
+    var free = 1
+    while wanted.has("swap-the-halves-{free}.txt") { free += 1 }
+    wanted["swap-the-halves-{free}.txt"] = first_text
+  }
+
+  var archive = Archive.open("done")
+  archive.add(first_proof())
+  expect contents_of("done") == wanted
+  expect archive.file_of(first_proof()) is some(file) and Fs.files.get(file) == first_text.bytes
+}
+
 test "whatever already has the name is left alone" {
   io.make_folders("done/swap-the-halves-1.txt")
   io.save("done/swap-the-halves-2.txt", first_text + "My notes")
