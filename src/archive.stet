@@ -76,20 +76,24 @@ pub fn Archive.save_pending(edit self) {
 fn save(folder: Path, finished: Finished) -> Text {
   claim if succeeds {
     (any io.save_new(_, contents, _) returned _ { contents == finished.text.bytes })
-      or (is_copy_at(_, finished.text) returned true and io.sync_parent returned _)
+      or is_saved_at(_, finished.text) returned true
   }
 
   io.make_folders(folder)
+  for name in io.list_names(folder) {
+    if stem_of_file(name) == finished.stem and is_saved_at("{folder}/{name}", finished.text) {
+      return name
+    }
+  }
+
   var number = 0
   loop {
     number += 1
     name = "{finished.stem}-{number}.txt"
     path: Path = "{folder}/{name}"
     io.save_new(path, finished.text) catch io.Error { reason: :exists, .. } {
-      if not is_copy_at(path, finished.text) { continue }
-
-      // An earlier try may have made this file, and then failed to get its name onto the disk.
-      io.sync_parent(path)
+      // Another run may have saved the same proof since the folder was listed.
+      if not is_saved_at(path, finished.text) { continue }
     }
 
     return name
@@ -97,12 +101,16 @@ fn save(folder: Path, finished: Finished) -> Text {
 }
 
 // A file that can't be read is no proof of a copy, and at worst the proof is then saved twice.
-fn is_copy_at(path: Path, text: Str) -> Bool {
-  claim if result {
-    any io.read_text(_, _) returned contents { contents == text }
+fn is_saved_at(path: Path, text: Str) -> Bool {
+  claim if succeeds and result {
+    (any io.read_text(_, _) returned contents { contents == text }) and io.sync_parent returned _
   }
 
-  (io.read_text(path, max_bytes: text.size) == text) catch _ { false }
+  is_copy = (io.read_text(path, max_bytes: text.size) == text) catch _ { false }
+
+  // An earlier try may have made this file, and then failed to get its name onto the disk.
+  if is_copy { io.sync_parent(path) }
+  is_copy
 }
 
 // Turns "Peirce's law" into "peirces-law".

@@ -150,6 +150,17 @@ test "two players who save at once both keep their proofs, or are told" {
   expect texts.all(text => wanted.has(text))
 }
 
+test "two players who save the same proof at once make one file" {
+  boards = [first_proof(), first_proof()]
+  _ = tasks.map(boards, board => {
+    var archive = Archive.open("done")
+    archive.add(board)
+    archive.problem
+  })
+
+  expect io.list_names("done") == ["swap-the-halves-1.txt"]
+}
+
 fn expect_second_try_to_last(edit archive: Archive) {
   archive.save_pending()
   expect archive.file_of(first_proof()) == "done/swap-the-halves-1.txt"
