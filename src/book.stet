@@ -14,11 +14,15 @@ pub type Puzzle {
 }
 
 table Flaw         | message: Str {
+  no_proof         | "has no proof below its tip"
+  unreadable       | "has a proof that can't be read"
   no_goal          | "has no goal"
   late_premise     | "has a premise below a line that isn't one"
   incomplete       | "isn't a complete proof"
   won_in_any_order | "is won in every order, so it can't be dealt"
 }
+
+data Mistake { title: Text, flaw: Flaw }
 
 // This is the only way to make a puzzle. The goal is the proof's last line.
 fn Puzzle.new(title: Str, tip: Str, original: [Line]) -> Puzzle {
@@ -34,17 +38,27 @@ fn Puzzle.new(title: Str, tip: Str, original: [Line]) -> Puzzle {
 const source: [u8] = embed "book.txt"
 
 // A mistake in book.txt stops the build, since this is worked out then.
-pub const puzzles: List<Puzzle> = parse_book()
+pub const puzzles: List<Puzzle> = parse_source()
 
-// A blank line separates the puzzles. Each has a title, a tip and a proof that ends with its goal.
-fn parse_book() -> List<Puzzle> {
+fn parse_source() -> List<Puzzle> {
   text = source.utf8() else panic("book.txt isn't UTF-8")
-  text.trim().split_text("\n\n").map(entry => parse_puzzle(entry))
+  parse_book(text) catch mistake { panic("{mistake.title} {mistake.flaw.message}") }
 }
 
-fn parse_puzzle(entry: Str) -> Puzzle {
-  (title, some(rest)) = entry.cut('\n') else panic("{entry} has no tip")
-  (tip, some(rows)) = rest.cut('\n') else panic("{title} has no proof")
-  original = notation.parse(rows) catch _ { panic("the proof of {title} can't be read") }
-  Puzzle.new(title, tip, original) catch flaw { panic("{title} {flaw.message}") }
+// A blank line separates the puzzles. Each has a title, a tip and a proof that ends with its goal.
+fn parse_book(text: Str) -> List<Puzzle> {
+  var book = List<Puzzle>()
+  for entry in text.trim().split_text("\n\n") {
+    (title, rest) = entry.cut('\n')
+    puzzle = parse_puzzle(title, rest else "") catch flaw { fail Mistake { title, flaw } }
+    book.push(puzzle)
+  }
+
+  book
+}
+
+fn parse_puzzle(title: Str, rest: Str) -> Puzzle {
+  (tip, some(rows)) = rest.cut('\n') else fail Flaw.no_proof
+  original = notation.parse(rows) catch _ { fail Flaw.unreadable }
+  Puzzle.new(title, tip, original)
 }

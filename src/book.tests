@@ -38,3 +38,21 @@ test "a puzzle whose own proof is wrong is refused" {
   expect puzzle_of(each("given P; Q", "| assume P; | P ∨ Q", "| assume P; P")) fails :incomplete
   expect puzzle_of("given P ∧ Q; P; given P → R; R") fails :late_premise
 }
+
+// Returns a book that has the same puzzle under each of these titles.
+fn book_titled(titles: [Str]) -> Text {
+  titles.map(title => "{title}\nA tip.\ngiven P ∧ Q\nP\nQ\nQ ∧ P").join("\n\n")
+}
+
+test "a mistake in a book names its puzzle" {
+  (rest, flaw) = each(
+    ("", Flaw.no_proof),
+    ("\nA tip.", Flaw.no_proof),
+    ("\nA tip.\ngiven P ∧", Flaw.unreadable),
+    ("\nA tip.\nP", Flaw.incomplete),
+  )
+  expect parse_book("{book_titled(["First"])}\n\nSecond{rest}") fails Mistake {
+    title: "Second",
+    flaw: found,
+  } and found == flaw
+}
