@@ -56,3 +56,13 @@ test "a mistake in a book names its puzzle" {
     flaw: found,
   } and found == flaw
 }
+
+test "a title that makes no file name is refused" {
+  title = each("And/or", "Long".repeat(64))
+  expect parse_book(book_titled([title])) fails Mistake { .. }
+}
+
+test "a title that makes another puzzle's file name is refused" {
+  title = each("Peirce's law", "peirces-law")
+  expect parse_book(book_titled(["Peirce's law", "Other", title])) fails Mistake { .. }
+}
