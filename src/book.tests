@@ -1,4 +1,9 @@
+import system { FakeDisk }
+import ./archive { Archive }
 import ./checker
+import ./solver { arranged }
+
+with Fs, Disk, FileInfo, FileControl = FakeDisk.new()
 
 fn each_puzzle() -> Puzzle { puzzles[each(0..puzzles.size)] }
 
@@ -65,4 +70,23 @@ test "a title that makes no file name is refused" {
 test "a title that makes another puzzle's file name is refused" {
   title = each("Peirce's law", "peirces-law")
   expect parse_book(book_titled(["Peirce's law", "Other", title])) fails Mistake { .. }
+}
+
+// Titles that are made of so few pieces are often alike.
+fn title_from(choices: [u8]) -> Text {
+  pieces = ["a", "A", " ", "-", "'", "1", ".txt", "/", "\\", "\x00", "é", "long".repeat(25)]
+  "A{choices.map(choice => pieces[choice % pieces.size]).join("")}"
+}
+
+test "in any book that's accepted, a win is saved, and later ticks that puzzle alone" (
+  first: List<u8>,
+  second: List<u8>,
+) {
+  book = parse_book(book_titled([title_from(first), title_from(second)])) catch _ { return }
+  var archive = Archive.open("done")
+  archive.add(arranged(book[0], book[0].original).board)
+  expect archive.problem is none
+
+  later = Archive.open("done")
+  expect later.has_solved(book[0]) and not later.has_solved(book[1])
 }
