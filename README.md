@@ -12,7 +12,7 @@ A logic puzzle for the terminal. You're dealt the statements of a short proof ab
     → elim 2, 4 would give this, but line 4 is under the assumption P, whose box
     ended at line 4.
 
-There are 21 puzzles, from swapping the halves of an "and" to De Morgan's laws. They're written out in src/book.txt, where you can add more. The build stops, and names the puzzle, if its proof isn't complete, its premises don't come first, or it's won in every order. Run `stet test` too, which checks that it fits the screen and that its title makes a file name of its own.
+There are 21 puzzles, from swapping the halves of an "and" to De Morgan's laws. They're written out in src/book.txt, where you can add more. The build stops, and names the puzzle, if its proof isn't complete, its premises don't come first, it's won in every order, or its title doesn't make a file name of its own. Run `stet test` too, which checks that it fits the screen and that its title has only unaccented letters, spaces, hyphens and apostrophes.
 
 ## Running it
 It needs a terminal that shows UTF-8, and is at its best with 80 columns and 24 rows or more.

@@ -24,7 +24,7 @@ pub fn Archive.open(folder: Path) -> Archive {
   Archive { folder, solved_stems: Set.of(names.filter_map(name => stem_of_file(name))) }
 }
 
-pub fn Archive.has_solved(self, puzzle: Puzzle) -> Bool { @solved_stems.has(stem_of(puzzle)) }
+pub fn Archive.has_solved(self, puzzle: Puzzle) -> Bool { @solved_stems.has(puzzle.stem) }
 
 pub fn Archive.file_of(self, board: Board) -> Text? {
   proved require checker.is_valid(board.lines, board.puzzle.goal)
@@ -46,7 +46,7 @@ pub fn Archive.add(edit self, board: Board) {
 
   claim every waiting in old @unsaved { @unsaved.has(waiting) or save(_, waiting) returned _ }
 
-  stem = stem_of(board.puzzle)
+  stem = board.puzzle.stem
   text = transcript.write(board.puzzle.title, board.puzzle.goal, board.lines)
   @solved_stems.add(stem)
   _ = @files.swap_remove(text)  // Its file may have been removed since.
@@ -111,11 +111,6 @@ fn is_saved_at(path: Path, text: Str) -> Bool {
   // An earlier try may have made this file, and then failed to get its name onto the disk.
   if is_copy { io.sync_parent(path) }
   is_copy
-}
-
-// Turns "Peirce's law" into "peirces-law".
-fn stem_of(puzzle: Puzzle) -> Text {
-  puzzle.title.lower_ascii().replace("'", "").replace(" ", "-")
 }
 
 fn stem_of_file(name: Str) -> Text? {

@@ -185,10 +185,10 @@ test "a file that's left by a failed sync isn't taken for saved" {
 }
 
 test "every puzzle has a plain file name of its own" {
-  stems = book.puzzles.map(puzzle => stem_of(puzzle))
+  stems = book.puzzles.map(puzzle => puzzle.stem)
   expect Set.of(stems).size == stems.size
   expect stems.all(stem => stem.bytes.all(byte => byte is 'a'..='z' | '-'))
-  expect stem_of(puzzle_named("Peirce's law")) == "peirces-law"
+  expect puzzle_named("Peirce's law").stem == "peirces-law"
 }
 
 expect stem_of_file("a-first-box-12.txt") == "a-first-box"

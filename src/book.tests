@@ -64,12 +64,15 @@ test "a mistake in a book names its puzzle" {
 
 test "a title that makes no file name is refused" {
   title = each("And/or", "Long".repeat(64))
-  expect parse_book(book_titled([title])) fails Mistake { .. }
+  expect parse_book(book_titled([title])) fails Mistake { flaw: :unfit_title, .. }
 }
 
 test "a title that makes another puzzle's file name is refused" {
   title = each("Peirce's law", "peirces-law")
-  expect parse_book(book_titled(["Peirce's law", "Other", title])) fails Mistake { .. }
+  expect parse_book(book_titled(["Peirce's law", "Other", title])) fails Mistake {
+    flaw: :repeated_title,
+    ..,
+  }
 }
 
 // Titles that are made of so few pieces are often alike.
