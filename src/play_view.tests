@@ -105,6 +105,10 @@ test "a short terminal scrolls to the cursor" {
   expect after_keys(game, "k".repeat(20), (80, 14)).text().contains("▸  1")
 }
 
+test "a terminal as short as an editor's panel still shows the cursor's line" {
+  expect after_keys(leaky(), "", each((80, 11), (40, 12))).text().contains("▸ 6  R")
+}
+
 test "a refused move says why" {
   expect after_keys(leaky(), "l").text().contains("No box ends just above this line.")
 }
