@@ -1,5 +1,6 @@
 import system { FakeDisk }
 import extra/tui { Frame }
+import ./layout
 import ./moves
 import ./notation
 import ./solver { arranged, dealt, puzzle_named, winning_keys }
@@ -174,4 +175,20 @@ test "any play can be drawn at any size" (choice: u8, commands: List<Command>, s
   }
 
   expect after_keys(game, "", (size.0, size.1)).rows == size.1
+}
+
+type Columns = Int where 20 <= it <= 100
+type Rows = Int where 1 <= it <= 30
+
+test "however small the terminal, the cursor's line is on it" (
+  choice: u8,
+  commands: List<Command>,
+  columns: Columns,
+  rows: Rows,
+) {
+  var game = dealt(book.puzzles[choice % book.puzzles.size])
+  for command in commands { game.play(command) }
+  marker = if game.is_holding { "↕" } else { "▸" }
+  number = layout.number(game.board.lines, game.cursor)
+  expect after_keys(game, "", (columns, rows)).text().contains("{marker} {number} ")
 }
