@@ -37,11 +37,18 @@ pub fn show(edit app: App) {
 
 fn draw(game: Game, archive: Archive) {
   standings = standing.of_lines(game.board.lines)
-  header(game, standings)
-  ui.canvas((edit frame) => board_view.draw(edit frame, game, standings))
-  ui.separator()
-  ui.column(height: :fixed(3), () => status(game, standings, archive))
-  hints(game)
+
+  // The other parts' shares add up to less than the whole, so the proof always has some room.
+  ui.with_size((_, rows) => {
+    ui.column(height: :at_most(rows / 4), () => header(game, standings))
+    ui.canvas((edit frame) => board_view.draw(edit frame, game, standings))
+    ui.column(height: :fixed(min(4, rows / 3)), () => {
+      ui.separator()
+      status(game, standings, archive)
+    })
+
+    ui.column(height: :at_most(rows / 4), () => hints(game))
+  })
 }
 
 fn header(game: Game, standings: [Standing]) {
