@@ -98,6 +98,17 @@ test "a proof that can't be saved is printed at the end" {
   expect Log.lines.any(line => line.contains("weren't saved"))
 }
 
+test "every unsaved proof is printed, and just once" {
+  run_as_written()
+  Fs.free_bytes = 0
+
+  // So many deals lead to both of the first puzzle's proofs.
+  Stdin.after(1s, "{"{first_puzzle_keys}r\x1b".repeat(40)}q")
+  expect main() == 1
+  printed = Stdout.out.utf8_lossy()
+  expect printed.count("∧ intro 3, 2\n") == 1 and printed.count("∧ intro 2, 3\n") == 1
+}
+
 test "a proof that can't be saved is printed after Ctrl-C or a signal too" {
   run_as_written()
   Fs.free_bytes = 0

@@ -20,6 +20,11 @@ test "a proof is written with its boxes, rules and line references" {
     """
 }
 
+test "the goal is named at the top, though it isn't the last line" {
+  lines = notation.parse("given P\nP ∨ Q\nP ∧ P")
+  expect write("A title", lines[1].formula, lines).starts_with("A title\nGoal: P ∨ Q\n")
+}
+
 // A proof whose last line needs the rule, and what has to be written beside that line.
 table sample(rule: Rule) -> (Str, Str) {
   :and_intro          => ("given P; given Q; Q ∧ P", "∧ intro 2, 1")
