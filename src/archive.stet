@@ -44,7 +44,9 @@ pub fn Archive.add(edit self, board: Board) {
         and any kept in @unsaved { kept.text == written and save(_, kept) failed })
   }
 
-  claim every waiting in old @unsaved { @unsaved.has(waiting) or save(_, waiting) returned _ }
+  claim every waiting in old @unsaved {
+    save(_, waiting) returned _ or (save(_, waiting) failed and @unsaved.has(waiting))
+  }
 
   stem = board.puzzle.stem
   text = transcript.write(board.puzzle.title, board.puzzle.goal, board.lines)
