@@ -1,7 +1,9 @@
 # Notes
 
 ## Open questions
-None.
+1. Should a tick in the menu mean that a proof is really on the disk? Today it's also given for a win in this run that couldn't be saved, and for anything that's named like a proof, even an empty file or a folder. The alternative is to read and check each file, which would take the tick from a proof that a student has annotated.
+2. Should q ask first, or should unfinished puzzles be kept between runs? Today q, which is next to a on most keyboards, drops them at once. The spec saves only completed proofs.
+3. May a box be cited for a line other than its last? Today it may not, so in "Neighbors" one box that assumes P and holds both Q and R can't give both P → Q and P → R. That's the usual textbook reading of "a completed box as a whole", but some courses allow it.
 
 ## Rules that must always hold
 1. A line relies only on earlier lines in its own or enclosing boxes, or on a completed box as a whole. An assumption is never used after its box has ended.
@@ -9,7 +11,7 @@ None.
 3. Any valid arrangement wins, whether or not it matches the original.
 4. No move adds, loses or changes a statement or a premise.
 5. Every puzzle can be won with the keys, and none is dealt already won. A deal always ends.
-6. A proof that I complete is saved with its rules and line references, or I'm told that it wasn't. Saving never replaces an earlier proof.
+6. A proof that I complete is saved with its rules and line references, or I'm told that it wasn't. Saving never replaces an earlier proof, and the file that I'm told of holds the proof on the screen.
 7. If a line fails only because it relies on a line or a completed box inside a box that has ended, I'm told so.
 8. What I'm told then is true: the rule fits those references, the one that's named is out of sight, and that assumption's box ended at that line.
 9. A line is ticked only if it rests on no unproved line, and the rule that's named beside it is one that gives it.
@@ -25,7 +27,8 @@ None.
 - The first of that reason's references that's out of sight is named, with the assumption of the innermost box that a line is in, or of the box directly around a box. A box whose last line is in an inner box is never offered.
 - A puzzle is won the moment that it's complete, even while a line is being carried. After that its lines stay put until it's dealt again.
 - An unfinished puzzle is kept while the program runs, but not between runs.
-- A different proof of a solved puzzle is saved under the next free number. The same proof isn't saved again.
+- A different proof of a solved puzzle is saved under the first free number. A proof that one of the puzzle's files already holds isn't saved again.
 - A puzzle that's won is ticked in the menu for the rest of that run, even if its proof couldn't be saved.
-- A proof that can't be saved is reported on every screen, and s tries again. If it's still unsaved at the end, it's printed, and the exit code is 1.
+- A proof that can't be saved is reported on every screen, and s tries again. It doesn't hold up other proofs. If it's still unsaved at the end, it's printed, and the exit code is 1, unless a signal ended the program.
 - If the folder of proofs exists but can't be listed, the program says so and doesn't start.
+- On a short terminal, the heading, the explanation and the list of keys are cut, so that the cursor's line stays in view.

@@ -46,10 +46,10 @@ Each of these says where its proof stops. None rules out a panic, and only a dea
 - **A misused assumption.** If no rule gives a line, but one would from earlier lines or completed boxes that it can't see, that mistake is found, and the line's explanation is flagged as a misuse. A reason that cites a hidden box comes first. The rule fits its references, the one that's picked out is out of sight, and the box directly around that one ended where it's said to. The other ties, and putting this into words on the screen, are only tested.
 - **Dealing.** A deal always ends, and is never already won. That there's an order to deal is checked for each puzzle when the program is built.
 - **Moving.** No deal, move or undo adds, loses or changes a statement or a premise, or changes a game's puzzle. Every box begins with an assumption, and no move or undo disturbs a proof that's won. It's only tested that each move does what the table above says, that the premises stay on top, and that the moves reach every arrangement, so that every puzzle can be won.
-- **Saving.** Only an arrangement that wins is written out, and the move that wins always tries to save it. Its text is then saved in a new file, or found in an old one, or kept with a problem to report, and a proof that's kept stays until it's saved. The program's only way to write a file is one that refuses a name that's taken. It's only tested that the text, the file's name and its folder are right, that the file survives a power cut, and that the problem is shown and the proof printed at the end.
+- **Saving.** Only an arrangement that wins is written out, and the move that wins always tries to save it. Its text is then saved in a new file, or found in an old one, or kept with a problem to report, and a proof that's kept is tried again with each later save, and stays until it's saved. The program's only way to write a file is one that refuses a name that's taken. It's only tested that the text, the file's name and its folder are right, that the screen names that file, that no proof is saved twice, that the file survives a power cut, and that the problem is shown and the proof printed at the end.
 
 ## What else is only tested
-The screens, the keys, the menu, the command line and the exit codes, and reading and writing formulas.
+The screens, the keys, the menu, the command line and the exit codes, reading the book, and reading and writing formulas.
 
 ## What's checked at run time
 Indexes and sizes, and a few facts that only a bug could break, such as that a puzzle is open when a move is made.
