@@ -91,7 +91,6 @@ fn carry(lines: [Line], from: Size, to: Size) -> List<Line> {
   landed = shifted(block, 0, block.size, level - block[0].level)
   proof cards_of_parts(lines[..from], block, lines[end..])
   proof cards_of_parts(rest[..to], landed, rest[to..])
-  prove rest == rest[..to] + rest[to..]
 
   // Before the move, the cards are those of the block and the rest.
   prove is_permutation(cards(lines), cards(rest) + cards(block))
