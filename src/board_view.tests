@@ -1,10 +1,12 @@
 // These tests draw the whole view, so that a size is the terminal's, margins included.
+import random
 import system { FakeDisk }
 import extra/term_ui as ui
 import ./app { App }
 import ./archive { Archive }
+import ./book
 import ./notation
-import ./solver { arranged, dealt, puzzle_named }
+import ./solver { any_arrangement, arranged, dealt, puzzle_named }
 import ./view
 
 with Fs, Disk, FileInfo, FileControl = FakeDisk.new()
@@ -16,9 +18,9 @@ fn screen_of(game: Game, size: (Int, Int)) -> Text {
 }
 
 // Returns what follows the number on each line of the proof that's drawn, by that number.
-fn drawn_lines(game: Game, size: (Int, Int)) -> Map<Int, Text> {
+fn drawn_lines(screen: Str) -> Map<Int, Text> {
   var drawn = Map<Int, Text>()
-  for row in screen_of(game, size).lines() {
+  for row in screen.lines() {
     numbered = row.strip_prefix("   ")
       else row.strip_prefix(" ▸ ")
       else row.strip_prefix(" ↕ ")
@@ -36,14 +38,14 @@ fn three_deep() -> Game {
 }
 
 test "a narrow terminal shows the marks, and that a statement is cut" {
-  drawn = drawn_lines(three_deep(), (each(20, 40), 24))
+  drawn = drawn_lines(screen_of(three_deep(), (each(20, 40), 24)))
   for number in 4..=9 { expect drawn[number].ends_with("✓") }
   expect drawn[9].ends_with("…  ✓")
 }
 
 test "20 columns show which lines need work" {
   lines = notation.parse("given P → Q\ngiven Q → R\n| assume P\n| Q\nR\nP → R")
-  drawn = drawn_lines(arranged(puzzle_named("A first box"), lines), (20, 24))
+  drawn = drawn_lines(screen_of(arranged(puzzle_named("A first box"), lines), (20, 24)))
   expect drawn[4].contains("✓") and drawn[5].contains("✗") and drawn[6].contains("✗")
 }
 
@@ -54,12 +56,84 @@ test "nothing gives way while the marks fit" {
     (60, " (P → (Q → R)) → ((P → Q) → (P → R))   ✓ → intro 1–8"),
     (80, " (P → (Q → R)) → ((P → Q) → (P → R))          ✓ → intro 1–8"),
   )
-  drawn = drawn_lines(three_deep(), (columns, 24))
+  drawn = drawn_lines(screen_of(three_deep(), (columns, 24)))
   expect drawn[9] == last_line and drawn[6].contains("─┘ │ │  ✓")
 }
 
 test "nothing gives way to marks if no line on the screen has one" {
   var game = three_deep()
   for _ in 0..8 { game.play(:move(:up)) }
-  expect drawn_lines(game, (20, 12)).values() == ["┌─ P → (Q → R)", "│ ┌─ P → Q ───"]
+  expect drawn_lines(screen_of(game, (20, 12))).values() == ["┌─ P → (Q → R)", "│ ┌─ P → Q ───"]
+}
+
+table mark_of(standing: Standing) -> Str {
+  :premise or :assumption => ""
+  :proved(_)              => "✓"
+  :waiting(_, _)          => "?"
+  :no_rule                => "✗"
+}
+
+// Reads a drawn line as a player would: the statement is what comes first among the boxes' edges.
+fn statement_in(drawn: Str) -> Text {
+  var text: Text = drawn
+  for edge in "┌┐└┘│─[]".chars { text = text.replace("{edge}", " ") }
+  text.trim().cut_text("  ").0
+}
+
+fn expect_marks_and_honest_statements(game: Game, size: (Int, Int)) {
+  standings = standing.of_lines(game.board.lines)
+  screen = screen_of(game, size)
+  drawn = drawn_lines(screen)
+  expect drawn.has(game.cursor + 1)
+  for number, line in drawn {
+    marks = ["✓", "?", "✗"].filter(mark => line.contains(mark)).join("")
+    expect marks == mark_of(standings[number - 1])
+
+    whole = game.board.lines[number - 1].formula.text()
+    shown = statement_in(line)
+    if shown.strip_suffix("…") is some(start) {
+      expect whole.starts_with(start) and start != whole
+    } else {
+      expect shown == whole
+    }
+  }
+
+  // The goal in the heading may run over several rows.
+  if screen.words().list().join("").cut_text("Goal:") is (_, some(rest)) {
+    goal = game.board.puzzle.goal.text().replace(" ", "")
+    expect rest.starts_with(goal) or (rest.contains("…") and goal.starts_with(rest.cut_text("…").0))
+  }
+}
+
+type Columns = Int where 20 <= it <= 100
+type Rows = Int where 1 <= it <= 30
+
+test "any line that's drawn shows its mark, and its whole statement or that it's cut" (
+  choice: u8,
+  seed: u16,
+  columns: Columns,
+  rows: Rows,
+) {
+  puzzle = book.puzzles[choice % book.puzzles.size]
+  var rng = random.new(seed)
+  var game = arranged(puzzle, any_arrangement(puzzle, edit rng))
+  for _ in 0..rng.below(puzzle.original.size) { game.play(:move(:up)) }
+  if rng.chance(0.5) { game.play(:pick_up_or_drop) }
+  expect_marks_and_honest_statements(game, (columns, rows))
+}
+
+// A drawn arrangement is seldom this deep.
+test "so does a line whose boxes alone are wider than the terminal" {
+  puzzle = puzzle_named(each("Three deep", "De Morgan's last law"))
+  var lines = copy puzzle.original, depth = 0
+  for edit line in lines {
+    if line.role is :premise { continue }
+    (line.role, line.level) = (:assumption, depth)
+    depth += 1
+  }
+
+  if each(true, false) { lines[lines.size - 1].role = :step }
+  game = arranged(puzzle, lines)
+  expect game.board.lines == lines
+  for columns in 20..=82 { expect_marks_and_honest_statements(game, (columns, 30)) }
 }

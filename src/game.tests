@@ -1,6 +1,5 @@
 import ./notation
-import ./scope { Line, Role }
-import ./solver { arranged, dealt, puzzle_named }
+import ./solver { any_arrangement, arranged, dealt, puzzle_named }
 
 test "every puzzle is dealt unsolved, and can be won" {
   puzzle = book.puzzles[each(0..book.puzzles.size)]
@@ -21,20 +20,6 @@ test "an arrangement that differs from the original wins" {
     """)
   game = arranged(puzzle_named("Looking out"), other)
   expect game.board.lines == other and game.board.is_won()
-}
-
-// Puts the statements below the premises in any order, and in any boxes.
-fn any_arrangement(puzzle: Puzzle, edit rng: random.Rng) -> List<Line> {
-  var lines = puzzle.original.filter(line => line.role is :premise)
-  var rest = puzzle.original.filter(line => line.role is not :premise)
-  rng.shuffle(edit rest)
-  for line in rest {
-    level = rng.between(0, lines.last()?.depth() else 0)
-    role: Role = if rng.chance(0.5) { :assumption } else { :step }
-    lines.push(Line { formula: line.formula, role, level })
-  }
-
-  lines
 }
 
 test "any arrangement can be reached, unless the puzzle is won on the way" (choice: u8, seed: u16) {

@@ -2,7 +2,7 @@
 import random
 import ./book { Puzzle }
 import ./game { Command, Game }
-import ./scope { Line }
+import ./scope { Line, Role }
 
 // Returns the commands that turn a fresh deal into `target`, or that win on the way there.
 pub fn commands_to_reach(dealt: Game, target: [Line]) -> List<Command> {
@@ -54,6 +54,20 @@ pub fn arranged(puzzle: Puzzle, target: [Line], seed: Int = 0) -> Game {
   var game = dealt(puzzle, seed)
   for command in commands_to_reach(game, target) { game.play(command) }
   game
+}
+
+// Puts the statements below the premises in any order, and in any boxes.
+pub fn any_arrangement(puzzle: Puzzle, edit rng: random.Rng) -> List<Line> {
+  var lines = puzzle.original.filter(line => line.role is :premise)
+  var rest = puzzle.original.filter(line => line.role is not :premise)
+  rng.shuffle(edit rest)
+  for line in rest {
+    level = rng.between(0, lines.last()?.depth() else 0)
+    role: Role = if rng.chance(0.5) { :assumption } else { :step }
+    lines.push(Line { formula: line.formula, role, level })
+  }
+
+  lines
 }
 
 table key_for(command: Command) -> Str {
