@@ -15,6 +15,7 @@
 7. If a line fails only because it relies on a line or a completed box inside a box that has ended, I'm told so.
 8. What I'm told then is true: the rule fits those references, the one that's named is out of sight, and that assumption's box ended at that line.
 9. A line is ticked only if it rests on no unproved line, and the rule that's named beside it is one that gives it.
+10. From 20 columns up, every line on the screen that has a mark shows it, and no part of a statement passes for the whole.
 
 ## Other rules
 - There are twelve rules, for classical logic: intro and elim for each of ∧, ∨, → and ¬, with ⊥ for a contradiction, ⊥ elim, ¬¬ elim, proof by contradiction and repeat. Shortcuts such as modus tollens don't count as a single rule.
@@ -32,3 +33,4 @@
 - A proof that can't be saved is reported on every screen, and s tries again. It doesn't hold up other proofs. If it's still unsaved at the end, it's printed, and the exit code is 1, unless a signal ended the program.
 - If the folder of proofs exists but can't be listed, the program says so and doesn't start.
 - On a short terminal, the heading, the explanation and the list of keys are cut, so that the cursor's line stays in view.
+- On a narrow terminal, the statements and boxes are cut at the right, just enough for the marks that are on the screen. A statement that's cut ends with "…", which is all that shows of one whose boxes fill the row. The reason after a mark may be cut with no sign.

@@ -15,7 +15,7 @@ A logic puzzle for the terminal. You're dealt the statements of a short proof ab
 There are 21 puzzles, from swapping the halves of an "and" to De Morgan's laws. They're written out in src/book.txt, where you can add more. The build stops, and names the puzzle, if its proof isn't complete, its premises don't come first, it's won in every order, or its title doesn't make a file name of its own. Run `stet test` too, which checks that it fits the screen and that its title has only unaccented letters, spaces, hyphens and apostrophes.
 
 ## Running it
-It needs a terminal that shows UTF-8, and is at its best with 80 columns and 24 rows or more.
+It needs a terminal that shows UTF-8, and is at its best with 80 columns and 24 rows or more. Down to 20 columns every line keeps its mark, and a statement that doesn't fit ends with "…".
 
     stet build
     tmp/main                     # saves proofs in ./completed-proofs
@@ -41,7 +41,7 @@ Each of these says where its proof stops. None rules out a panic, and only a dea
 - **What a line may use.** A reason that's found for a line cites only earlier lines in its own or enclosing boxes, or completed boxes as a whole. If a rule gives the line from those, a reason is found. The choice among several that fit is only tested.
 - **The rules.** The twelve rules accept all that their textbook forms in src/textbook.stet do, and nothing else, and the rule that's picked is one that fits. The name and the description that are printed for each are only tested.
 - **Winning.** An arrangement wins exactly when every line follows by a textbook rule from what it may use, and the goal stands outside every assumption.
-- **The marks.** A line gets ✓ exactly when a rule gives it from premises, assumptions and lines that have ✓, where a box counts as its last line. Otherwise it gets ? if a rule gives it, and the line that it waits for is one that it needs and that isn't proved. If no rule does, it gets ✗. That each mark is drawn beside the right line is only tested.
+- **The marks.** A line gets ✓ exactly when a rule gives it from premises, assumptions and lines that have ✓, where a box counts as its last line. Otherwise it gets ? if a rule gives it, and the line that it waits for is one that it needs and that isn't proved. If no rule does, it gets ✗. That each mark is drawn beside the right line, and stays in view on a narrow terminal, is only tested.
 - **Nothing false is accepted.** In any arrangement that wins, the goal is true whenever the premises are. In any arrangement at all, a line with ✓ is true whenever the premises and the assumptions over it are. Both are judged by truth tables, so they don't take the rules on trust, and the first doesn't trust the boxes either.
 - **A misused assumption.** If no rule gives a line, but one would from earlier lines or completed boxes that it can't see, that mistake is found, and the line's explanation is flagged as a misuse. A reason that cites a hidden box comes first. The rule fits its references, the one that's picked out is out of sight, and the box directly around that one ended where it's said to. The other ties, and putting this into words on the screen, are only tested.
 - **Dealing.** A deal always ends, and is never already won. That there's an order to deal is checked for each puzzle when the program is built.

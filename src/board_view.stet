@@ -2,7 +2,7 @@
 import extra/tui { Frame, Run, Style }
 import ./game { Game }
 import ./layout
-import ./scope
+import ./scope { Line }
 import ./standing { Standing }
 import ./styles
 
@@ -10,13 +10,19 @@ import ./styles
 const roomy_width = 44
 const columns_beside_statements = 34
 
+// The cursor's marker and the space after a line's number, and a verdict as far as its mark.
+const columns_around_number = 3
+const columns_for_mark = 3
+
 pub fn draw(edit frame: Frame, game: Game, standings: [Standing]) {
   lines = game.board.lines
-  width = (frame.columns - columns_beside_statements).clamp(0, roomy_width)
+  min_width = (frame.columns - columns_beside_statements).clamp(0, roomy_width)
   top = (game.cursor - frame.rows / 2).clamp(0, max(lines.size - frame.rows, 0))
   focus = focus_of(game, standings[game.cursor])
+  max_width = room_for_rows(frame.columns, lines, standings[top..].first_items(frame.rows))
 
-  for at, row in layout.rows(lines, width) {
+  for at, whole_row in layout.rows(lines, min_width) {
+    row = whole_row.cut_to(max_width)
     frame.put_row(0, at - top, [
       Run { text: marker(game, at), style: styles.heading },
       Run { text: "{layout.number(lines, at)} ", style: styles.muted },
@@ -26,6 +32,14 @@ pub fn draw(edit frame: Frame, game: Game, standings: [Standing]) {
       verdict(standings[at]),
     ])
   }
+}
+
+// How wide the statements and boxes may be, so that each line that's in view shows its mark.
+fn room_for_rows(columns: Size, lines: [Line], in_view: [Standing]) -> Size {
+  has_marks = in_view.any(each => each is not :premise | :assumption)
+  before = layout.number(lines, 0).size + columns_around_number
+  after = if has_marks { columns_for_mark } else { 0 }
+  max(columns - before - after, 1)
 }
 
 // The earlier lines that the cursor's line relies on, and those that it can't see.

@@ -43,6 +43,20 @@ test "a narrow terminal shows the marks, and that a statement is cut" {
   expect drawn[9].ends_with("…  ✓")
 }
 
+test "statements and boxes give way at the right, and the marks stay in a column" {
+  expect drawn_lines(screen_of(three_deep(), (26, 24))).values() == [
+    "┌─ P → (Q → R) ──",
+    "│ ┌─ P → Q ──────",
+    "│ │ ┌─ P ────────",
+    "│ │ │  Q           ✓",
+    "│ │ │  Q → R       ✓",
+    "│ │ └─ R ────────  ✓",
+    "│ └─ P → R ──────  ✓",
+    "└─ (P → Q) → (P …  ✓",
+    " (P → (Q → R)) →…  ✓",
+  ]
+}
+
 test "20 columns show which lines need work" {
   lines = notation.parse("given P → Q\ngiven Q → R\n| assume P\n| Q\nR\nP → R")
   drawn = drawn_lines(screen_of(arranged(puzzle_named("A first box"), lines), (20, 24)))

@@ -1,8 +1,22 @@
 // Draws a proof's boxes around its statements, for the screen and for a saved proof.
+import unicode
 import ./scope { Line }
 
 // `left` and `right` are the boxes' edges. The rows of one proof are all equally wide.
 pub data Row { left: Text, statement: Text, right: Text }
+
+// Drops what's beyond `width`. A statement that's cut ends with "…", even if that's all that's left
+// of it.
+pub fn Row.cut_to(self, width: Size) -> Row {
+  require width >= 1
+
+  left = unicode.truncate(@left, width - 1, ellipsis: "")
+  room = width - left.char_count()
+  is_cut = @statement.trim_end().char_count() > room
+  statement = unicode.truncate(@statement, room, ellipsis: if is_cut { "…" } else { "" })
+  right = unicode.truncate(@right, room - statement.char_count(), ellipsis: "")
+  Row { left, statement, right }
+}
 
 // A box's top and bottom share the rows of its first and last lines, so that a line stays on its
 // row when it's nested.
