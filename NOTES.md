@@ -1,10 +1,5 @@
 # Notes
 
-## Open questions
-1. Should a tick in the menu mean that a proof is really on the disk? Today it's also given for a win in this run that couldn't be saved, and for anything that's named like a proof, even an empty file or a folder. The alternative is to read and check each file, which would take the tick from a proof that a student has annotated.
-2. Should q ask first, or should unfinished puzzles be kept between runs? Today q, which is next to a on most keyboards, drops them at once. The spec saves only completed proofs.
-3. May a box be cited for a line other than its last? Today it may not, so in "Neighbors" one box that assumes P and holds both Q and R can't give both P → Q and P → R. That's the usual textbook reading of "a completed box as a whole", but some courses allow it.
-
 ## Rules that must always hold
 1. A line relies only on earlier lines in its own or enclosing boxes, or on a completed box as a whole. An assumption is never used after its box has ended.
 2. I never win with a goal that doesn't follow from the premises, or that stands only inside an assumption.
@@ -16,10 +11,11 @@
 8. What I'm told then is true: the rule fits those references, the one that's named is out of sight, and that assumption's box ended at that line.
 9. A line is ticked only if it rests on no unproved line, and the rule that's named beside it is one that gives it.
 10. From 20 columns up, every line on the screen that has a mark shows it, and no part of a statement passes for the whole.
+11. q never drops an unfinished puzzle unless I then press y, and going back leaves every puzzle as it was.
 
 ## Other rules
 - There are twelve rules, for classical logic: intro and elim for each of ∧, ∨, → and ¬, with ⊥ for a contradiction, ⊥ elim, ¬¬ elim, proof by contradiction and repeat. Shortcuts such as modus tollens don't count as a single rule.
-- A box as a whole proves that its assumption leads to its last line, which mustn't be in an inner box.
+- A box as a whole proves that its assumption leads to its last line, which mustn't be in an inner box. It's cited for no other line.
 - A statement needn't be used. If the goal is proved without one, it may stand anywhere that it follows, or be assumed in a box that nothing uses.
 - The premises stay at the top. The goal needn't be the last line, and any line with the goal's statement counts as the goal.
 - A line that's carried into the middle of a box joins it. A line that leaves a box with ← takes the rest of that box's lines with it.
@@ -27,7 +23,8 @@
 - If several reasons would fit a line but for what's out of sight, one that cites a hidden box is shown before any that doesn't. After that, lines come before boxes, and then the fewest references. Each reference in turn is one that's in sight if possible, and then the nearest.
 - The first of that reason's references that's out of sight is named, with the assumption of the innermost box that a line is in, or of the box directly around a box. A box whose last line is in an inner box is never offered.
 - A puzzle is won the moment that it's complete, even while a line is being carried. After that its lines stay put until it's dealt again.
-- An unfinished puzzle is kept while the program runs, but not between runs.
+- A puzzle is unfinished if it isn't won as it stands and has something to undo, whether or not it's ticked. It's kept while the program runs, but not between runs.
+- With no unfinished puzzle, q quits at once. Otherwise it asks, on any screen, and says how many there are. y then quits, and any other key only takes the question away, except that s also tries an unsaved proof again. Ctrl-C and signals never ask, and still end the program while the question is up.
 - A different proof of a solved puzzle is saved under the first free number. A proof that one of the puzzle's files already holds isn't saved again.
 - A puzzle that's won is ticked in the menu for the rest of that run, even if its proof couldn't be saved.
 - A proof that can't be saved is reported on every screen, and s tries again. It doesn't hold up other proofs. If it's still unsaved at the end, it's printed, and the exit code is 1, unless a signal ended the program.

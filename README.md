@@ -33,7 +33,7 @@ It needs a terminal that shows UTF-8, and is at its best with 80 columns and 24 
 
 A line is marked ✓ if it's proved, ? if it follows from a line that isn't proved yet, and ✗ if no rule gives it. Earlier lines that the cursor's line can't see are dimmed, and those that it relies on are underlined. If it fails only because it relies on a line or a completed box inside a box that has ended, you're told which, and where that box ended.
 
-A completed proof is saved at once, with its rules and line references, in a text file such as contraposition-1.txt. The menu ticks each puzzle that has such a file.
+A completed proof is saved at once, with its rules and line references, in a text file such as contraposition-1.txt. A tick in the menu goes by the file's name alone, or by a win in this run. So you may annotate a saved proof, and a tick doesn't say that the proof is on the disk.
 
 ## What's proved
 Each of these says where its proof stops. None rules out a panic, and only a deal is proved to end.
