@@ -25,6 +25,7 @@
 - A puzzle is won the moment that it's complete, even while a line is being carried. After that its lines stay put until it's dealt again.
 - A puzzle is unfinished if it isn't won as it stands and has something to undo, whether or not it's ticked. It's kept while the program runs, but not between runs.
 - With no unfinished puzzle, q quits at once. Otherwise it asks, on any screen, and says how many there are. y then quits, and any other key only takes the question away, except that s also tries an unsaved proof again. Ctrl-C and signals never ask, and still end the program while the question is up.
+- A capital Y, Ctrl-Z and a paste each count as another key. The question covers the bottom rows of the screen, even the cursor's line on a very short terminal, and a puzzle's explanation is hidden until it's answered.
 - A different proof of a solved puzzle is saved under the first free number. A proof that one of the puzzle's files already holds isn't saved again.
 - A puzzle that's won is ticked in the menu for the rest of that run, even if its proof couldn't be saved.
 - A proof that can't be saved is reported on every screen, and s tries again. It doesn't hold up other proofs. If it's still unsaved at the end, it's printed, and the exit code is 1, unless a signal ended the program.

@@ -29,7 +29,7 @@ It needs a terminal that shows UTF-8, and is at its best with 80 columns and 24 
 | → ←, or l h | Put the line into the box above, or take it out |
 | u, r | Undo, or deal again |
 | Enter | Start a puzzle, or go on to the next after a win |
-| ?, Esc, q | Show the rules, go to the menu, or quit |
+| ?, Esc, q | Show the rules, go to the menu, or quit. If a puzzle is unfinished, q asks first: y quits, and any other key goes back |
 
 A line is marked ✓ if it's proved, ? if it follows from a line that isn't proved yet, and ✗ if no rule gives it. Earlier lines that the cursor's line can't see are dimmed, and those that it relies on are underlined. If it fails only because it relies on a line or a completed box inside a box that has ended, you're told which, and where that box ended.
 

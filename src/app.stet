@@ -9,6 +9,7 @@ pub type App {
   pub readonly selected: Size = 0,
   pub readonly is_playing: Bool = false,
   pub is_showing_rules: Bool = false,
+  pub is_asking_to_quit: Bool = false,
   pub archive: Archive,
   // A puzzle stays as it was left, so that going to the menu loses nothing.
   games: Map<Size, Game> = Map(),
@@ -60,3 +61,5 @@ pub fn App.redeal(edit self) {
   edit game = @games.get(@selected) else panic("no puzzle is open")
   game.redeal(edit @rng)
 }
+
+pub fn App.unfinished_count(self) -> Size { @games.count((_, game) => game.is_unfinished()) }

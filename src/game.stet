@@ -26,6 +26,8 @@ pub fn Game.new(puzzle: Puzzle, edit rng: random.Rng) -> Game {
   Game { board, cursor: board.lines.count(line => line.role is :premise) }
 }
 
+pub fn Game.is_unfinished(self) -> Bool { not @past.is_empty() and not @board.is_won() }
+
 // Deals the same puzzle again. That can be undone, like a move.
 pub fn Game.redeal(edit self, edit rng: random.Rng) {
   @past.push(@turn())

@@ -33,6 +33,30 @@ test "the terminal is put back after SIGTERM" {
   expect Terminal.mode is :normal and Signals.exit_signal == :term
 }
 
+test "q and then y drops an unfinished puzzle, and writes no file" {
+  run_as_written()
+  Stdin.after(1s, "{"j".repeat(20)}\ra q")
+  Stdin.after(2s, "y")
+  expect main() == 0 and Terminal.mode is :normal and Stdout.out.contains("1 unfinished puzzle?")
+  expect Fs.files.is_empty() and not io.exists("completed-proofs")
+}
+
+test "Ctrl-C and signals never ask, and end the program while it's asking" {
+  run_as_written()
+  is_asking = each(false, true)
+  Stdin.after(1s, if is_asking { "\rarq" } else { "\rar" })
+  if each(true, false) {
+    Stdin.after(2s, "\x03")
+    expect main() == 130
+  } else {
+    Signals.after(2s, :term)
+    _ = main()
+    expect Signals.exit_signal == :term
+  }
+
+  expect Terminal.mode is :normal and Stdout.out.contains("Quit and lose") == is_asking
+}
+
 test "it says so if there's no terminal" {
   Terminal.attached = false
   expect main() == 1 and Log.lines.any(line => line.contains("can't use the terminal"))
@@ -98,12 +122,21 @@ test "a proof that can't be saved is printed at the end" {
   expect Log.lines.any(line => line.contains("weren't saved"))
 }
 
+test "a proof that can't be saved is printed after q and y too" {
+  run_as_written()
+  Fs.free_bytes = 0
+  Stdin.after(1s, "{first_puzzle_keys}\x1b{"j".repeat(14)}\raq")
+  Stdin.after(2s, "y")
+  expect main() == 1 and Stdout.out.contains("1 unfinished puzzle?")
+  expect Stdout.out.contains("Goal: Q ∧ P\n\n1   P ∧ Q   premise\n")
+}
+
 test "every unsaved proof is printed, and just once" {
   run_as_written()
   Fs.free_bytes = 0
 
   // So many deals lead to both of the first puzzle's proofs.
-  Stdin.after(1s, "{"{first_puzzle_keys}r\x1b".repeat(40)}q")
+  Stdin.after(1s, "{"{first_puzzle_keys}r\x1b".repeat(40)}qy")
   expect main() == 1
   printed = Stdout.out.utf8_lossy()
   expect printed.count("∧ intro 3, 2\n") == 1 and printed.count("∧ intro 2, 3\n") == 1

@@ -24,7 +24,7 @@ const bindings: List<(Key, Command)> = [
 ]
 
 pub fn show(edit app: App) {
-  draw(app.game(), app.archive)
+  draw(app.game(), app.archive, app.is_asking_to_quit)
 
   for (key, command) in bindings {
     if ui.is_pressed(key) { app.play(command) }
@@ -35,7 +35,7 @@ pub fn show(edit app: App) {
   if ui.is_pressed(:enter) and app.game().board.is_won() { app.open_next() }
 }
 
-fn draw(game: Game, archive: Archive) {
+fn draw(game: Game, archive: Archive, is_asking_to_quit: Bool) {
   standings = standing.of_lines(game.board.lines)
 
   // The other parts' shares add up to less than the whole, so the proof always has some room.
@@ -44,7 +44,9 @@ fn draw(game: Game, archive: Archive) {
     ui.canvas((edit frame) => board_view.draw(edit frame, game, standings))
     ui.column(height: :fixed(min(4, rows / 3)), () => {
       ui.separator()
-      status(game, standings, archive)
+
+      // The question may cover these rows, and would cut a statement in them short.
+      if not is_asking_to_quit { status(game, standings, archive) }
     })
 
     ui.column(height: :at_most(rows / 4), () => hints(game))

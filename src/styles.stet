@@ -8,6 +8,7 @@ pub const heading = Style { bold: true }
 pub const good = Style { color: :green }
 pub const bad = Style { color: :red }
 pub const warning = Style { color: :yellow }
+pub const question = Style { color: :yellow, reverse: true }
 pub const goal = Style { color: :magenta, bold: true }
 pub const cited = Style { color: :cyan, underline: true }
 pub const box = Style { color: :numbered(12) }

@@ -3,6 +3,7 @@ import extra/term_ui as ui
 import ./app { App }
 import ./menu_view
 import ./play_view
+import ./quit_view
 import ./rules_view
 import ./styles
 
@@ -18,5 +19,5 @@ pub fn show(edit app: App) {
     if ui.is_pressed(:char('?')) { app.is_showing_rules = true }
   })
 
-  if ui.is_pressed(:char('q')) { ui.quit() }
+  quit_view.show(edit app)
 }

@@ -1,6 +1,7 @@
 // Types into the built program, PROGRAM, on a terminal of its own, and checks what it draws.
 //
-// It wins one puzzle, tries the longest and quits. Whole screens are tested with a ui.Session.
+// It wins one puzzle, tries the longest and quits, which asks first. Whole screens are tested with
+// a ui.Session.
 import exec
 import io
 import net
@@ -48,6 +49,8 @@ fn play(command: exec.Command, folder: Path) {
   for depth in 0..12 { terminal.add("{"l".repeat(depth)}aj".bytes) }
   wait_for(terminal, edit screen, "{"└─".repeat(11)}[─")
   terminal.add("q".bytes)
+  wait_for(terminal, edit screen, "Quit and lose 1 unfinished puzzle?")
+  terminal.add("y".bytes)
 
   // Read to the end, since it can't end while the terminal's buffer is full.
   while tasks.limit_waits(10s, () => terminal.next()) is not none {}
