@@ -47,6 +47,7 @@ Each of these says where its proof stops. None rules out a panic, and only a dea
 - **Dealing.** A deal always ends, and is never already won. That there's an order to deal is checked for each puzzle when the program is built.
 - **Moving.** No deal, move or undo adds, loses or changes a statement or a premise, or changes a game's puzzle. Every box begins with an assumption, and no move or undo disturbs a proof that's won. It's only tested that each move does what the table above says, that the premises stay on top, and that the moves reach every arrangement, so that every puzzle can be won.
 - **Saving.** Only an arrangement that wins is written out, and the move that wins always tries to save it. Its text is then saved in a new file, or found in an old one, or kept with a problem to report, and a proof that's kept is tried again with each later save, and stays until it's saved. The program's only way to write a file is one that refuses a name that's taken. It's only tested that the text, the file's name and its folder are right, that the screen names that file, that no proof is saved twice, that the file survives a power cut, and that the problem is shown and the proof printed at the end.
+- **Quitting.** A request to quit ends the program at once exactly when no puzzle is unfinished, and otherwise raises the question. Of the answers, y quits and no other does, and all but Ctrl-C take the question away. Neither asking nor answering changes a puzzle, and no screen has another way to quit. It's only tested which puzzles count as unfinished, that q alone raises the question, that it's drawn with the right number, and that the answering key doesn't also reach the screen below.
 
 ## What else is only tested
 The screens, the keys, the menu, the command line and the exit codes, reading the book, and reading and writing formulas.

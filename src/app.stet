@@ -12,7 +12,7 @@ pub type App {
   pub is_asking_to_quit: Bool = false,
   pub archive: Archive,
   // A puzzle stays as it was left, so that going to the menu loses nothing.
-  games: Map<Size, Game> = Map(),
+  pub readonly games: Map<Size, Game> = Map(),
   rng: random.Rng,
 }
 

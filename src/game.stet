@@ -26,6 +26,7 @@ pub fn Game.new(puzzle: Puzzle, edit rng: random.Rng) -> Game {
   Game { board, cursor: board.lines.count(line => line.role is :premise) }
 }
 
+// Work that a new deal has replaced still counts, since an undo would bring it back.
 pub fn Game.is_unfinished(self) -> Bool { not @past.is_empty() and not @board.is_won() }
 
 // Deals the same puzzle again. That can be undone, like a move.

@@ -9,6 +9,7 @@ import terminal
 import extra/term_ui as ui
 import ./app { App }
 import ./archive { Archive }
+import ./quit_view
 import ./view
 
 // No file is ever replaced or removed.
@@ -19,6 +20,9 @@ claim never uses files except [
   io.save_new,
   io.sync_parent,
 ]
+
+// Only these two quit, and their claims say when.
+claim never uses ui.quit except [quit_view.quit_or_ask, quit_view.answer]
 
 // Order the statements of a proof, and nest them under assumptions, until every one follows.
 data Options {

@@ -14,11 +14,26 @@ pub fn show(edit app: App) {
 }
 
 fn quit_or_ask(edit app: App) {
+  claim before ui.quit() {
+    every _, game in (old app).games { not game.is_unfinished() }
+  }
+
+  claim if any _, game in (old app).games { game.is_unfinished() } {
+    app.is_asking_to_quit and identical(app.games, (old app).games)
+  } else {
+    ui.quit called
+  }
+
   if app.unfinished_count() == 0 { ui.quit() } else { app.is_asking_to_quit = true }
 }
 
 // Returns false for Ctrl-C, which is left to the event loop. No other key gets past the question.
 fn answer(edit app: App, event: Event) -> Bool {
+  proved require app.is_asking_to_quit
+  claim (ui.quit called) == (event is :key(:char('y'), :plain))
+  claim identical(app.games, (old app).games)
+  claim app.is_asking_to_quit == (event is :key(:char('c'), :ctrl))
+
   match event {
     :key(:char('c'), :ctrl) => return false
     :key(:char('y'), :plain) => ui.quit()
