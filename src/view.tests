@@ -46,6 +46,21 @@ test "the menu lists what each puzzle proves" {
   expect player.press("j\x1b[B\r").contains("Goal: P → R")
 }
 
+test "a narrow menu shows that a puzzle's statements are cut" {
+  var player = Player.new()
+  player.session.resize((100, 40))
+  whole_rows = player.press("").lines().filter(row => row.contains("⊢"))
+  expect whole_rows.size == book.puzzles.size
+  for columns in 20..100 {
+    player.session.resize((columns, 40))
+    rows = player.press("").lines()
+    first = rows.find_where(row => row.contains("1 Swap")) else panic("the menu is missing")
+    for at, whole in whole_rows {
+      expect rows[first + at] == whole or rows[first + at].ends_with("…")
+    }
+  }
+}
+
 test "j and k stop at the ends of the menu, and Space opens a puzzle" {
   var player = Player.new()
   _ = player.press("jjkkk ")
@@ -251,9 +266,9 @@ test "any other key only takes the question away, on every screen" {
   player.open("Three deep")
   _ = player.press("a")
   before = player.press(each("", escape, "?\x1b[B\x1b[B"))
-  (ctrl_y, page_down, pasted_y) = ("\x19", "\x1b[6~", "\x1b[200~y\x1b[201~")
+  (ctrl_y, ctrl_z, page_down, pasted_y) = ("\x19", "\x1a", "\x1b[6~", "\x1b[200~y\x1b[201~")
   keys = "aurhjklqsYn? \r\t".char_list().map(key => "{key}")
-  for key in keys + [escape, "\x1b[A", "\x1b[B", ctrl_y, page_down, pasted_y] {
+  for key in keys + [escape, "\x1b[A", "\x1b[B", ctrl_y, ctrl_z, page_down, pasted_y] {
     expect asks_about(player.press("q"), "1 unfinished puzzle")
     expect player.press(key) == before and not player.session.has_quit()
   }
