@@ -2,6 +2,7 @@ import io
 import system { FakeDisk }
 import ./archive { Archive }
 import ./book
+import ./game { Game }
 import ./solver
 import ./transcript
 
@@ -306,6 +307,17 @@ test "a ticked puzzle is unfinished once it's dealt again, until that's undone" 
   expect player.session.has_quit()
 }
 
+test "carrying a line past its twin is something to undo, though the board looks the same" {
+  var player = Player.new()
+  _ = player.press("\r j{escape}")
+  _ = player.press("jjj {escape}")
+  _ = player.press("jjj j ")
+  before = copy player.app.game()
+  _ = player.press("j")
+  expect player.app.game().board == before.board and player.app.game().cursor == before.cursor + 1
+  expect asks_about(player.press("q"), "2 unfinished puzzles")
+}
+
 test "the question leaves the marks in view, and no part of an explanation" {
   var player = Player.new()
   player.session.resize((20, 16))
@@ -347,7 +359,11 @@ table Stroke | keys: Str {
   rules      | "?"
 }
 
-// The model learns of a move by seeing the board change, and not from the game's history.
+// The model learns of a move by watching the lines, and not from the game's history.
+fn has_moved(before: Game, after: Game) -> Bool {
+  after.board != before.board or (before.is_holding and after.cursor != before.cursor)
+}
+
 test "whatever is pressed, work is lost only by q and then y" (strokes: List<Stroke>) {
   var player = Player.new(), moves_to_undo = Map<Size, Int>(), won = Map<Size, Bool>()
   var before = player.press("\r"), is_asking = false
@@ -372,7 +388,7 @@ test "whatever is pressed, work is lost only by q and then y" (strokes: List<Str
       edit moves = moves_to_undo.get_or_insert(selected, 0)
       if stroke is :undo {
         if moves > 0 and not was.game().board.is_won() { moves -= 1 }
-      } else if stroke is :redeal or player.app.game().board != was.game().board {
+      } else if stroke is :redeal or has_moved(was.game(), player.app.game()) {
         moves += 1
       }
 
