@@ -1,5 +1,8 @@
 # Notes
 
+## Open question
+- Do `week1` and `week1.txt` have the same name? Both give the subfolder week1, so a win in one ticks a puzzle of the same title in the other. They count as the same name for now, as do names that the disk doesn't tell apart.
+
 ## Rules that must always hold
 1. A line relies only on earlier lines in its own or enclosing boxes, or on a completed box as a whole. An assumption is never used after its box has ended.
 2. I never win with a goal that doesn't follow from the premises, or that stands only inside an assumption.
@@ -12,6 +15,9 @@
 9. A line is ticked only if it rests on no unproved line, and the rule that's named beside it is one that gives it.
 10. From 20 columns up, every line on the screen that has a mark shows it, and no part of a statement passes for the whole.
 11. q never drops an unfinished puzzle unless I then press y, and going back leaves every puzzle as it was.
+12. Every puzzle in an accepted sheet has just the statements that were written.
+13. `--check` accepts exactly the sheets that play, and writes no file. No sheet crashes or hangs the program.
+14. A win never ticks another puzzle: in its sheet, in a sheet of another name, or built in.
 
 ## Other rules
 - There are twelve rules, for classical logic: intro and elim for each of ∧, ∨, → and ¬, with ⊥ for a contradiction, ⊥ elim, ¬¬ elim, proof by contradiction and repeat. Shortcuts such as modus tollens don't count as a single rule.
@@ -32,3 +38,12 @@
 - If the folder of proofs exists but can't be listed, the program says so and doesn't start.
 - On a short terminal, the heading, the explanation and the list of keys are cut, so that the cursor's line stays in view.
 - On a narrow terminal, the statements and boxes are cut at the right, just enough for the marks that are on the screen. A statement that's cut ends with "…", which is all that shows of one whose boxes fill the row. The reason after a mark may be cut with no sign.
+- At any width, there's a space between a puzzle's title and its progress. At 80 columns the menu shows whole titles.
+- A sheet is the file that `--puzzles` names. It has to be an ordinary file, or a link to one. A pipe or a device counts as unreadable, since it could keep the program waiting.
+- A comment may be indented, may be of any length, and may hold any character. Other lines are measured without the spaces around them, in Unicode code points.
+- Marks that change the direction of text, and Unicode's line and paragraph separators, count as control characters. A title's apostrophe is the straight one.
+- Bars count only at the start of a line. `given`, `assume` and `false` are in lower case, so `FALSE` is a letter like `RAIN`.
+- A proof that's too long is reported at its 31st line. A title clashes with any earlier title that's allowed, even if that puzzle has a mistake further down.
+- The names that give no subfolder are `.txt`, `..txt` and `...txt`.
+- A folder never ticks a puzzle, even if it's named like a saved proof, as the subfolder for `dominoes-1.txt.txt` is.
+- `--check` doesn't look at the folder of proofs. So a sheet that it accepts still doesn't start if its subfolder can't be listed, as when a file has that name.
