@@ -55,7 +55,7 @@ fn draw(game: Game, archive: Archive, is_asking_to_quit: Bool) {
 
 fn header(game: Game, standings: [Standing]) {
   puzzle = game.board.puzzle
-  ui.row(() => {
+  ui.row(gap: 1, () => {
     ui.label(puzzle.title, style: styles.heading, width: :fill)
     ui.label(progress(standings), style: styles.muted)
   })

@@ -240,6 +240,26 @@ fn Player.open(edit self, title: Str) {
   _ = @press("{"k".repeat(@app.selected)}{"j".repeat(index)}\r")
 }
 
+test "at any width, there's a space between the title and the progress" {
+  var player = Player.new()
+  player.open("De Morgan's last law")
+  _ = player.win()
+  var headings = Map<Int, Text>()
+  for columns in reverse 1..=80 {
+    player.session.resize((columns, 24))
+    heading: Text = player.press("").cut('\n').0.trim()
+    if heading.cut_text("ever") is (title, some(_)) {
+      expect title.is_empty() or title.ends_with(" ")
+    }
+
+    headings[columns] = heading
+  }
+
+  expect headings[41] == "De Morgan's last law every line follows"
+  expect headings[40] == "De Morgan's last l… every line follows"
+  expect headings[20] == "… every line foll…"
+}
+
 test "q quits at once if there's nothing to undo, or the puzzle is won" {
   var player = Player.new()
   player.open("Three deep")
