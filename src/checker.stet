@@ -43,20 +43,21 @@ pub fn Reference.is_in(self, sight: Sight) -> Bool {
   }
 }
 
-// People number lines from 1.
-pub Reference is Shown {
-  fn text(self) -> Text {
-    match self {
-      :line(at) => "{at + 1}"
-      :box(box) => "{box.first + 1}–{box.last + 1}"
-    }
+// `number_of` gives the number that the reader knows a line by, from its position.
+pub fn Reference.numbered(self, number_of: fn(Size) -> Int) -> Text {
+  match self {
+    :line(at) => "{number_of(at)}"
+    :box(box) => "{number_of(box.first)}–{number_of(box.last)}"
   }
 }
 
+pub fn Reason.numbered(self, number_of: fn(Size) -> Int) -> Text {
+  "{@rule.label} {@citation.references().map(cited => cited.numbered(number_of)).join(", ")}"
+}
+
+// People number lines from 1.
 pub Reason is Shown {
-  fn text(self) -> Text {
-    "{@rule.label} {@citation.references().map(cited => cited.text()).join(", ")}"
-  }
+  fn text(self) -> Text { @numbered(at => at + 1) }
 }
 
 // True if line `at` may rely on all that's cited.

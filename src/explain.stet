@@ -21,7 +21,7 @@ pub fn line(lines: [Line], at: Size, standing: Standing) -> Explanation {
     :waiting(reason, gap) => Explanation {
       text: "This follows by {reason}, but line {gap + 1} isn't proved yet. {reason.rule.pattern}",
     }
-    :no_rule => without_rule(lines, at)
+    :no_rule => without_rule(lines, at, position => position + 1)
   }
 }
 
@@ -35,11 +35,12 @@ fn assumption(lines: [Line], at: Size) -> Text {
   "{extent} As a whole, the box says that it leads to {lines[last].formula}."
 }
 
-fn without_rule(lines: [Line], at: Size) -> Explanation {
+// Explains a line that no rule gives, and calls each line by the number that `number_of` gives it.
+pub fn without_rule(lines: [Line], at: Size, number_of: fn(Size) -> Int) -> Explanation {
   proved require is_well_nested(lines)
 
   if misuse.find(lines, at) is some(mistake) {
-    return Explanation { text: describe(lines, mistake), is_misuse: true }
+    return Explanation { text: describe(lines, mistake, number_of), is_misuse: true }
   }
 
   Explanation {
@@ -47,16 +48,17 @@ fn without_rule(lines: [Line], at: Size) -> Explanation {
   }
 }
 
-fn describe(lines: [Line], mistake: Misuse) -> Text {
+fn describe(lines: [Line], mistake: Misuse, number_of: fn(Size) -> Int) -> Text {
   Misuse { reason, hidden, ended } = mistake
+  cited = hidden.numbered(number_of)
   place = match hidden {
-    :line(at) if at == ended.first => "line {hidden} is"
-    :line(_) => "line {hidden} is under"
-    :box(_) => "box {hidden} is under"
+    :line(at) if at == ended.first => "line {cited} is"
+    :line(_) => "line {cited} is under"
+    :box(_) => "box {cited} is under"
   }
 
-  "{reason} would give this, but {place} the assumption {lines[ended.first].formula}, "
-    + "whose box ended at line {ended.last + 1}."
+  "{reason.numbered(number_of)} would give this, but {place} the assumption "
+    + "{lines[ended.first].formula}, whose box ended at line {number_of(ended.last)}."
 }
 
 // Names the rule that builds a statement of this shape. It may come from an elim rule instead.

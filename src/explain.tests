@@ -166,3 +166,10 @@ test "an assumption says how far it reaches" {
       + "As a whole, the box says that it leads to Q."
   expect explained("| assume P; | | assume Q; R", 1).text.contains("concludes nothing")
 }
+
+test "every number in an explanation follows the numbering that's given" {
+  rows = "given P ∨ Q\n| assume P\n| R\n| assume S\n| | assume Q\n| | R\n| T\nR"
+  expect without_rule(notation.parse(rows), 7, at => 10 * (at + 1)).text
+    == "∨ elim 10, 20–30, 50–60 would give this, "
+      + "but box 50–60 is under the assumption S, whose box ended at line 70."
+}
