@@ -1,6 +1,7 @@
 // The puzzles, from the easiest to the hardest.
 import ./checker
 import ./deal
+import ./entries
 import ./formula { Formula }
 import ./notation
 import ./scope { Line }
@@ -59,11 +60,12 @@ fn parse_source() -> List<Puzzle> {
   parse_book(text) catch mistake { panic("{mistake.title} {mistake.flaw.message}") }
 }
 
-// A blank line separates the puzzles. Each has a title, a tip and a proof that ends with its goal.
+// Each puzzle has a title, a tip and a proof that ends with its goal.
 fn parse_book(text: Str) -> List<Puzzle> {
   var book = List<Puzzle>()
-  for entry in text.trim().split_text("\n\n") {
-    (title, rest) = entry.cut('\n')
+  for entry in entries.split(text) {
+    written = entry.map(row => row.text).join("\n")
+    (title, rest) = written.cut('\n')
     puzzle = parse_puzzle(title, rest else "") catch flaw { fail Mistake { title, flaw } }
     if book.any(earlier => earlier.stem == puzzle.stem) {
       fail Mistake { title, flaw: :repeated_title }
