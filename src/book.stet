@@ -1,8 +1,12 @@
-// The puzzles, from the easiest to the hardest.
+// The puzzles, and how they're read from the built-in book or from a tutor's sheet.
+import scan
 import ./checker
 import ./deal
-import ./entries
+import ./entries { Row }
+import ./explain
 import ./formula { Formula }
+import ./mistake { Flaw, Mistake }
+import ./moves { is_well_nested }
 import ./notation
 import ./scope { Line }
 
@@ -16,29 +20,67 @@ pub type Puzzle {
   pub readonly goal: Formula,
 }
 
-table Flaw         | message: Str {
-  unfit_title      | "can't be a file's name, so shorten it or take out its slash"
-  repeated_title   | "would be saved under the same name as an earlier puzzle"
-  no_proof         | "has no proof below its tip"
-  unreadable       | "has a proof that can't be read"
-  no_goal          | "has no goal"
-  late_premise     | "has a premise below a line that isn't one"
-  incomplete       | "isn't a complete proof"
-  won_in_any_order | "is won in every order, so it can't be dealt"
+// There's one for each faulty puzzle, in order.
+pub data Mistakes { list: List<Mistake> }
+
+const source: [u8] = embed "book.txt"
+
+// The built-in puzzles, from the easiest to the hardest. A mistake in book.txt stops the build,
+// since this is worked out then.
+pub const puzzles: List<Puzzle> = parse_source()
+
+fn parse_source() -> List<Puzzle> {
+  text = source.utf8() else panic("book.txt isn't UTF-8")
+  parse(text) catch e { panic("book.txt:{e.list[0].line}: {e.list[0].flaw}") }
 }
 
-data Mistake { title: Text, flaw: Flaw }
+pub fn parse(text: Str) -> List<Puzzle> {
+  written = entries.split(text)
+  var book = List<Puzzle>(), mistakes = List<Mistake>()
+  for at, rows in written {
+    puzzle = parse_puzzle(rows, written[..at]) catch found {
+      mistakes.push(found)
+      continue
+    }
 
-// This is the only way to make a puzzle. The goal is the proof's last line.
-fn Puzzle.new(title: Str, tip: Str, original: [Line]) -> Puzzle {
+    book.push(puzzle)
+  }
+
+  if not mistakes.is_empty() { fail Mistakes { list: mistakes } }
+  book
+}
+
+fn mistake_at(row: Row, flaw: Flaw) -> Mistake { Mistake { line: row.number, flaw } }
+
+// This is the only way to make a puzzle. It has a title, a tip and a proof that ends with its goal.
+// The order of the checks decides which of several mistakes is reported.
+fn parse_puzzle(rows: [Row], earlier: [List<Row>]) -> Puzzle {
+  require not rows.is_empty()
   claim if succeeds { checker.is_valid(result.original, result.goal) }
 
-  stem = stem_of(title) else fail Flaw.unfit_title
-  goal = original.last()?.formula else fail Flaw.no_goal
-  if not original.map(line => line.role is not :premise).is_sorted() { fail Flaw.late_premise }
-  if not checker.is_complete(original, goal) { fail Flaw.incomplete }
-  if deal.unsolved_order(original, goal) is none { fail Flaw.won_in_any_order }
-  Puzzle { title, stem, tip, original, goal }
+  title = rows[0]
+  stem = new_stem(title, earlier)
+  tip = rows.get(1) else fail mistake_at(title, :no_proof)
+  if tip.text.starts_with("given ") or tip.text.starts_with("|") { fail mistake_at(tip, :no_tip) }
+
+  original = parse_proof(rows[2..])
+  last = original.last() else fail mistake_at(title, :no_proof)
+  check_steps(original, rows[2..])
+  if last.depth() > 0 { fail mistake_at(rows[rows.size - 1], :boxed_goal) }
+
+  goal = last.formula
+  if deal.unsolved_order(original, goal) is none { fail mistake_at(title, :won_in_any_order) }
+  Puzzle { title: title.text, stem, tip: tip.text, original, goal }
+}
+
+// A faulty puzzle keeps its title, so that mending it doesn't bring up a new mistake further down.
+fn new_stem(title: Row, earlier: [List<Row>]) -> Text {
+  stem = stem_of(title.text) else fail mistake_at(title, :unfit_title)
+  for rows in earlier {
+    if stem_of(rows[0].text) == stem { fail mistake_at(title, :repeated_title(rows[0].number)) }
+  }
+
+  stem
 }
 
 // A file's name has at most 255 bytes, and this leaves room for what a save adds to the stem.
@@ -50,35 +92,36 @@ fn stem_of(title: Str) -> Text? {
   if stem.size > max_stem_bytes or stem.has('/') or stem.has('\x00') { none } else { stem }
 }
 
-const source: [u8] = embed "book.txt"
+fn parse_proof(rows: [Row]) -> List<Line> {
+  claim if succeeds { is_well_nested(result) }
 
-// A mistake in book.txt stops the build, since this is worked out then.
-pub const puzzles: List<Puzzle> = parse_source()
-
-fn parse_source() -> List<Puzzle> {
-  text = source.utf8() else panic("book.txt isn't UTF-8")
-  parse_book(text) catch mistake { panic("{mistake.title} {mistake.flaw.message}") }
-}
-
-// Each puzzle has a title, a tip and a proof that ends with its goal.
-fn parse_book(text: Str) -> List<Puzzle> {
-  var book = List<Puzzle>()
-  for entry in entries.split(text) {
-    written = entry.map(row => row.text).join("\n")
-    (title, rest) = written.cut('\n')
-    puzzle = parse_puzzle(title, rest else "") catch flaw { fail Mistake { title, flaw } }
-    if book.any(earlier => earlier.stem == puzzle.stem) {
-      fail Mistake { title, flaw: :repeated_title }
+  var lines = List<Line>()
+  for row in rows {
+    line = notation.parse_next(lines, row.text) catch e {
+      fail mistake_at(row, match e {
+        scan.ParseError(error) => :unreadable(error.message)
+        notation.Misplaced(misplaced) => :unreadable(misplaced.message)
+      })
     }
 
-    book.push(puzzle)
+    if line.role is :premise and lines.any(above => above.role is not :premise) {
+      fail mistake_at(row, :late_premise)
+    }
+
+    lines.push(line)
   }
 
-  book
+  lines
 }
 
-fn parse_puzzle(title: Str, rest: Str) -> Puzzle {
-  (tip, some(rows)) = rest.cut('\n') else fail Flaw.no_proof
-  original = notation.parse(rows) catch _ { fail Flaw.unreadable }
-  Puzzle.new(title, tip, original)
+// Each of the lines was read from the row at the same position.
+fn check_steps(lines: [Line], rows: [Row]) {
+  proved require is_well_nested(lines)
+
+  for at, line in lines {
+    if line.role is :step and checker.find_reason(lines, at) is none {
+      explanation = explain.without_rule(lines, at, position => rows[position].number)
+      fail mistake_at(rows[at], :no_rule(explanation.text))
+    }
+  }
 }

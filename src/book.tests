@@ -1,6 +1,7 @@
 import system { FakeDisk }
 import ./archive { Archive }
 import ./checker
+import ./samples { book_titled, week1, with_line, without_lines }
 import ./solver { arranged }
 
 with Fs, Disk, FileInfo, FileControl = FakeDisk.new()
@@ -29,50 +30,84 @@ test "every original uses each of its lines" {
   expect used.size == lines.size
 }
 
-fn puzzle_of(rows: Str) -> Puzzle {
-  Puzzle.new("A title", "A tip.", notation.parse(rows.replace("; ", "\n")))
+fn mistakes_in(text: Str) -> List<(Int, Flaw)> {
+  _ = parse(text) catch Mistakes(found) { return found.list.map(one => (one.line, one.flaw)) }
+  []
+}
+
+// The proof begins at line 3.
+fn sheet_of(rows: Str) -> Text { "A title\nA tip.\n{rows.replace("; ", "\n")}" }
+
+test "a sheet gives its puzzles in order, with their tips as written" {
+  [first, second] = parse(week1) else panic("it has two puzzles")
+  expect first.title == "Exercise 1.1" and first.stem == "exercise-1.1"
+  expect first.original == notation.parse("given P ∧ ¬Q\nP\n¬Q\n¬Q ∧ P")
+  expect second.tip == "Assume it, and reach false." and second.goal.text() == "¬RAIN"
 }
 
 test "a puzzle that's won in every order is refused" {
   rows = each("given P ∧ Q; P", "given P", "given P ∧ Q; P; Q", "given P; | assume P; P ∨ Q")
-  expect puzzle_of(rows) fails :won_in_any_order
+  expect mistakes_in(sheet_of(rows)) == [(1, :won_in_any_order)]
 }
 
 test "a puzzle whose own proof is wrong is refused" {
-  expect puzzle_of("") fails :no_goal
-  expect puzzle_of(each("given P; Q", "| assume P; | P ∨ Q", "| assume P; P")) fails :incomplete
-  expect puzzle_of("given P ∧ Q; P; given P → R; R") fails :late_premise
+  expect mistakes_in(sheet_of("")) == [(1, :no_proof)]
+  expect mistakes_in(sheet_of(each("given P; Q", "| assume P; P"))) is [(4, :no_rule(_))]
+  expect mistakes_in(sheet_of("| assume P; | P ∨ Q")) == [(4, :boxed_goal)]
+  expect mistakes_in(sheet_of("given P ∧ Q; P; given P → R; R")) == [(5, :late_premise)]
 }
 
-// Returns a book that has the same puzzle under each of these titles.
-fn book_titled(titles: [Str]) -> Text {
-  titles.map(title => "{title}\nA tip.\ngiven P ∧ Q\nP\nQ\nQ ∧ P").join("\n\n")
+test "a last line in a box is refused, even if its statement also stands outside" {
+  expect mistakes_in(sheet_of("given P; | assume Q; | P")) == [(5, :boxed_goal)]
 }
 
-test "a mistake in a book names its puzzle" {
-  (rest, flaw) = each(
-    ("", Flaw.no_proof),
-    ("\nA tip.", Flaw.no_proof),
-    ("\nA tip.\ngiven P ∧", Flaw.unreadable),
-    ("\nA tip.\nP", Flaw.incomplete),
-  )
-  expect parse_book("{book_titled(["First"])}\n\nSecond{rest}") fails Mistake {
-    title: "Second",
-    flaw: found,
-  } and found == flaw
+test "a mistake in a book names its line" {
+  text = "{book_titled(["First"])}\n\nSecond"
+  expect mistakes_in(text + each("", "\nA tip.")) == [(8, :no_proof)]
+  expect mistakes_in("{text}\nA tip.\ngiven P ∧") is [(10, :unreadable(_))]
+  expect mistakes_in("{text}\nA tip.\nP") is [(10, :no_rule(_))]
+}
+
+test "one slip in a sheet is one mistake, at its line" {
+  expect mistakes_in(with_line(week1, 2, "And/or")) == [(2, :unfit_title)]
+  expect mistakes_in(with_line(week1, 2, "modus-tollens")) == [(10, :repeated_title(2))]
+  expect mistakes_in(without_lines(week1, 3, 3)) == [(3, :no_tip)]
+  expect mistakes_in(without_lines(week1, 11, 13)) == [(12, :no_tip)]
+  expect mistakes_in(without_lines(week1, 4, 7)) == [(2, :no_proof)]
+  expect mistakes_in(with_line(week1, 5, "Q")) is [(5, :no_rule(_))]
+  expect mistakes_in(with_line(week1, 6, "given ~Q")) == [(6, :late_premise)]
+  expect mistakes_in(without_lines(week1, 7, 7)) == [(2, :won_in_any_order)]
+  expect mistakes_in(with_line(week1, 16, "| | WET"))
+    == [(16, :unreadable("it has more bars than there are open boxes"))]
+  expect mistakes_in(without_lines(week1, 18, 18)) == [(17, :boxed_goal)]
+}
+
+test "a line that can't be read comes before one with no rule, and that before a boxed goal" {
+  expect mistakes_in(with_line(with_line(week1, 5, "Q"), 7, `~Q /\`)) is [(7, :unreadable(_))]
+  expect mistakes_in(sheet_of("| assume P; | Q; | R")) is [(4, :no_rule(_))]
+  expect mistakes_in(sheet_of("P; given Q; R ∧")) == [(4, :late_premise)]
+  expect mistakes_in("A title\ngiven P") == [(2, :no_tip)]
+}
+
+test "an explanation counts the lines of the file" {
+  explanation = "¬ elim 13, 16 would give this, "
+    + "but line 16 is under the assumption RAIN, whose box ended at line 16."
+  expect mistakes_in(with_line(week1, 17, "false")) == [(17, :no_rule(explanation))]
 }
 
 test "a title that makes no file name is refused" {
   title = each("And/or", "Long".repeat(64))
-  expect parse_book(book_titled([title])) fails Mistake { flaw: :unfit_title, .. }
+  expect mistakes_in(book_titled([title])) == [(1, :unfit_title)]
 }
 
 test "a title that makes another puzzle's file name is refused" {
   title = each("Peirce's law", "peirces-law")
-  expect parse_book(book_titled(["Peirce's law", "Other", title])) fails Mistake {
-    flaw: :repeated_title,
-    ..,
-  }
+  expect mistakes_in(book_titled(["Peirce's law", "Other", title])) == [(15, :repeated_title(1))]
+}
+
+test "a faulty puzzle's title is taken too" {
+  expect mistakes_in("First\n\n{book_titled(["First"])}")
+    == [(1, :no_proof), (3, :repeated_title(1))]
 }
 
 // Titles that are made of so few pieces are often alike.
@@ -85,7 +120,7 @@ test "in any book that's accepted, a win is saved, and later ticks that puzzle a
   first: List<u8>,
   second: List<u8>,
 ) {
-  book = parse_book(book_titled([title_from(first), title_from(second)])) catch _ { return }
+  book = parse(book_titled([title_from(first), title_from(second)])) catch _ { return }
   var archive = Archive.open("done")
   archive.add(arranged(book[0], book[0].original).board)
   expect archive.problem is none

@@ -11,7 +11,7 @@ import ./moves { is_well_nested }
 import ./scope { Line }
 
 pub table Misplaced | message: Str {
-  too_many_bars     | "this line has more bars than there are open boxes"
+  too_many_bars     | "it has more bars than there are open boxes"
   bare_assumption   | "an assumption needs a bar for the box that it opens"
   boxed_premise     | "a premise can't be in a box"
 }

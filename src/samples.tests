@@ -1,0 +1,38 @@
+// Sheets for the tests.
+
+pub const week1: Text = [
+  "# Week 1",
+  "Exercise 1.1",
+  "Take it apart first.",
+  `given P /\ ~Q`,
+  "P",
+  "~Q",
+  `~Q/\P`,
+  "",
+  "",
+  "Modus tollens",
+  "Assume it, and reach false.",
+  "given RAIN -> WET",
+  "given ¬WET",
+  "# the box",
+  "| assume RAIN",
+  "| WET",
+  "| false",
+  "~RAIN\n",
+].join("\n")
+
+pub fn with_line(sheet: Str, number: Size, text: Str) -> Text {
+  var lines = sheet.lines()
+  lines[number - 1] = text
+  lines.join("\n")
+}
+
+pub fn without_lines(sheet: Str, first: Size, last: Size) -> Text {
+  lines = sheet.lines()
+  (lines[..first - 1] + lines[last..]).join("\n")
+}
+
+// Returns a sheet that has the same puzzle under each of these titles.
+pub fn book_titled(titles: [Str]) -> Text {
+  titles.map(title => "{title}\nA tip.\ngiven P ∧ Q\nP\nQ\nQ ∧ P").join("\n\n")
+}
