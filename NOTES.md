@@ -41,7 +41,7 @@
 - At any width, there's a space between a puzzle's title and its progress. At 80 columns the menu shows whole titles.
 - A sheet is the file that `--puzzles` names. It has to be an ordinary file, or a link to one. A pipe or a device counts as unreadable, since it could keep the program waiting.
 - A comment may be indented, may be of any length, and may hold any character. Other lines are measured without the spaces around them, in Unicode code points.
-- Marks that change the direction of text, and Unicode's line and paragraph separators, count as control characters. A title's apostrophe is the straight one.
+- Control characters are those of Unicode's category Cc, such as Esc, a form feed or a carriage return that ends no line. A title's apostrophe is the straight one.
 - Bars count only at the start of a line. `given`, `assume` and `false` are in lower case, so `FALSE` is a letter like `RAIN`.
 - A proof that's too long is reported at its 31st line. A title clashes with any earlier title that's allowed, even if that puzzle has a mistake further down.
 - The names that give no subfolder are `.txt`, `..txt` and `...txt`.

@@ -9,6 +9,9 @@ import ./mistake { Flaw, Mistake }
 import ./moves { is_well_nested }
 import ./notation
 import ./scope { Line }
+import ./sizes {
+  max_line_chars, max_proof_lines, max_puzzles, max_statement_chars, max_title_chars,
+}
 
 // `original` is one solution. Only its statements are dealt, and no answer is compared with it.
 pub type Puzzle {
@@ -20,8 +23,19 @@ pub type Puzzle {
   pub readonly goal: Formula,
 }
 
-// There's one for each faulty puzzle, in order.
-pub data Mistakes { list: List<Mistake> }
+pub type Refusal =
+  | no_puzzles
+  | too_many_puzzles
+  | mistakes(List<Mistake>)  // There's one for each faulty puzzle, in order.
+
+// Returns a line for each thing that's wrong.
+pub fn Refusal.report(self, file: Str) -> Text {
+  match self {
+    :no_puzzles => "{file}: it has no puzzles"
+    :too_many_puzzles => "{file}: it has more than {max_puzzles} puzzles"
+    :mistakes(mistakes) => mistakes.map(found => "{file}:{found.line}: {found.flaw}").join("\n")
+  }
+}
 
 const source: [u8] = embed "book.txt"
 
@@ -31,11 +45,14 @@ pub const puzzles: List<Puzzle> = parse_source()
 
 fn parse_source() -> List<Puzzle> {
   text = source.utf8() else panic("book.txt isn't UTF-8")
-  parse(text) catch e { panic("book.txt:{e.list[0].line}: {e.list[0].flaw}") }
+  parse(text) catch refusal { panic("{refusal.report("book.txt")}") }
 }
 
 pub fn parse(text: Str) -> List<Puzzle> {
   written = entries.split(text)
+  if written.is_empty() { fail Refusal.no_puzzles }
+  if written.size > max_puzzles { fail Refusal.too_many_puzzles }
+
   var book = List<Puzzle>(), mistakes = List<Mistake>()
   for at, rows in written {
     puzzle = parse_puzzle(rows, written[..at]) catch found {
@@ -46,7 +63,7 @@ pub fn parse(text: Str) -> List<Puzzle> {
     book.push(puzzle)
   }
 
-  if not mistakes.is_empty() { fail Mistakes { list: mistakes } }
+  if not mistakes.is_empty() { fail Refusal.mistakes(mistakes) }
   book
 }
 
@@ -59,8 +76,11 @@ fn parse_puzzle(rows: [Row], earlier: [List<Row>]) -> Puzzle {
   claim if succeeds { checker.is_valid(result.original, result.goal) }
 
   title = rows[0]
+  if title.text.has_controls() { fail mistake_at(title, :control_character) }
   stem = new_stem(title, earlier)
+
   tip = rows.get(1) else fail mistake_at(title, :no_proof)
+  check_characters(tip)
   if tip.text.starts_with("given ") or tip.text.starts_with("|") { fail mistake_at(tip, :no_tip) }
 
   original = parse_proof(rows[2..])
@@ -83,25 +103,38 @@ fn new_stem(title: Row, earlier: [List<Row>]) -> Text {
   stem
 }
 
-// A file's name has at most 255 bytes, and this leaves room for what a save adds to the stem.
-const max_stem_bytes = 200
+const title_chars =
+  ascii_set_where(c => c is 'a'..='z' | 'A'..='Z' | '0'..='9' | ' ' | '-' | '\'' | '.')
 
-// Turns "Peirce's law" into "peirces-law", or returns none if no file could be named that.
+// Turns "Peirce's law" into "peirces-law", or returns none if it isn't allowed as a title.
 fn stem_of(title: Str) -> Text? {
-  stem = title.lower_ascii().replace("'", "").replace(" ", "-")
-  if stem.size > max_stem_bytes or stem.has('/') or stem.has('\x00') { none } else { stem }
+  first = try title.get(0)
+  if not (first.is_letter() or first.is_digit()) { return none }
+  if title.size > max_title_chars or not title.bytes.all(c => title_chars.has(c)) { return none }
+  title.lower_ascii().replace("'", "").replace(" ", "-")
+}
+
+fn check_characters(row: Row) {
+  if row.text.char_count() > max_line_chars { fail mistake_at(row, :long_line) }
+  if row.text.has_controls() { fail mistake_at(row, :control_character) }
 }
 
 fn parse_proof(rows: [Row]) -> List<Line> {
   claim if succeeds { is_well_nested(result) }
 
   var lines = List<Line>()
-  for row in rows {
+  for at, row in rows {
+    if at == max_proof_lines { fail mistake_at(row, :long_proof) }
+    check_characters(row)  // This also limits how deep the parser recurses.
     line = notation.parse_next(lines, row.text) catch e {
       fail mistake_at(row, match e {
         scan.ParseError(error) => :unreadable(error.message)
         notation.Misplaced(misplaced) => :unreadable(misplaced.message)
       })
+    }
+
+    if line.formula.text().char_count() > max_statement_chars {
+      fail mistake_at(row, :long_statement)
     }
 
     if line.role is :premise and lines.any(above => above.role is not :premise) {

@@ -1,7 +1,7 @@
 import system { FakeDisk }
 import ./archive { Archive }
 import ./checker
-import ./samples { book_titled, week1, with_line, without_lines }
+import ./samples { book_titled, long_sheet, long_title, week1, with_line, without_lines }
 import ./solver { arranged }
 
 with Fs, Disk, FileInfo, FileControl = FakeDisk.new()
@@ -31,7 +31,7 @@ test "every original uses each of its lines" {
 }
 
 fn mistakes_in(text: Str) -> List<(Int, Flaw)> {
-  _ = parse(text) catch Mistakes(found) { return found.list.map(one => (one.line, one.flaw)) }
+  _ = parse(text) catch :mistakes(found) { return found.map(one => (one.line, one.flaw)) }
   []
 }
 
@@ -95,9 +95,44 @@ test "an explanation counts the lines of the file" {
   expect mistakes_in(with_line(week1, 17, "false")) == [(17, :no_rule(explanation))]
 }
 
-test "a title that makes no file name is refused" {
-  title = each("And/or", "Long".repeat(64))
+test "a title has up to 30 plain characters, and begins with a letter or digit" {
+  expect mistakes_in(book_titled([long_title(1), "1", "Zz. 0-9's"])).is_empty()
+  title =
+    each("And/or", "Long".repeat(64), "{long_title(1)}x", "Café", "A_b", "It’s", ".a", "-a", "'a")
   expect mistakes_in(book_titled([title])) == [(1, :unfit_title)]
+}
+
+test "a control character is a mistake on any line but a comment" {
+  control = each("\x1b", "\x00", "\x0c", "\r", "\x7f", "\u{9b}")
+  for number in [2, 3, 5] {
+    expect mistakes_in(with_line(week1, number, "{control}P")) == [(number, :control_character)]
+  }
+
+  expect mistakes_in(with_line(week1, 14, "#{control}{"x".repeat(300)}")).is_empty()
+}
+
+test "a line has at most 200 characters, not counting the spaces around it" {
+  expect mistakes_in(with_line(week1, 3, "  {"→".repeat(200)}  ")).is_empty()
+  expect mistakes_in(with_line(week1, 3, "x".repeat(201))) == [(3, :long_line)]
+  expect mistakes_in(with_line(week1, 5, "{"(".repeat(99)}P {")".repeat(99)}")).is_empty()
+  expect mistakes_in(with_line(week1, 5, each("(", "~").repeat(500_000))) == [(5, :long_line)]
+}
+
+test "a statement has at most 50 characters as it's shown, however it was typed" {
+  name = "A".repeat(46)
+  expect mistakes_in(with_line(week1, 14, "given (({name}  ->  false))")).is_empty()
+  expect mistakes_in(with_line(week1, 14, "given ¬{name}→⊥")) == [(14, :long_statement)]
+}
+
+test "a proof has at most 30 lines" {
+  expect parse(long_sheet(1))[0].original.size == 30
+  expect mistakes_in(long_sheet(1, repeats: each(29, 40))) == [(33, :long_proof)]
+}
+
+test "a sheet has 1 to 99 puzzles, whether or not they have mistakes" {
+  expect parse(each("", "# Week 1\n\n# Nothing yet\n")) fails :no_puzzles
+  expect parse(long_sheet(99)).size == 99 and mistakes_in("?\n\n".repeat(99)).size == 99
+  expect parse(each(long_sheet(100), "?\n\n".repeat(100))) fails :too_many_puzzles
 }
 
 test "a title that makes another puzzle's file name is refused" {
@@ -127,4 +162,15 @@ test "in any book that's accepted, a win is saved, and later ticks that puzzle a
 
   later = Archive.open("done")
   expect later.has_solved(book[0]) and not later.has_solved(book[1])
+}
+
+// The test above seldom draws two titles that are both allowed.
+test "a win ticks no puzzle whose title is nearly the same" {
+  book = parse(book_titled(["A", "A 1", "A-", "A--1", "A 1 1", "A.", "A-1.txt", "A1", "1", "1 1"]))
+  winner = book[each(0..book.size)]
+  var archive = Archive.open("done")
+  archive.add(arranged(winner, winner.original).board)
+
+  later = Archive.open("done")
+  expect book.filter(puzzle => later.has_solved(puzzle)) == [winner]
 }

@@ -36,3 +36,12 @@ pub fn without_lines(sheet: Str, first: Size, last: Size) -> Text {
 pub fn book_titled(titles: [Str]) -> Text {
   titles.map(title => "{title}\nA tip.\ngiven P ∧ Q\nP\nQ\nQ ∧ P").join("\n\n")
 }
+
+// The title has 30 characters.
+pub fn long_title(number: Int) -> Text { "A title that is just right {number.zero_pad(3)}" }
+
+// Each proof has two lines besides the repeats.
+pub fn long_sheet(puzzles: Size, repeats: Size = 28) -> Text {
+  rows = "given P\n" + "P \\/ Q\n".repeat(repeats) + `(P \/ Q) /\ P`
+  List.filled_by(puzzles, at => "{long_title(at + 1)}\nA tip.\n{rows}\n").join("\n")
+}
