@@ -1,10 +1,12 @@
 // The whole program's state. This module knows nothing about the terminal.
 import random
 import ./archive { Archive }
-import ./book
+import ./book { Puzzle }
 import ./game { Command, Game }
 
 pub type App {
+  // The whole state is copied for each key, so the puzzles are shared.
+  pub readonly puzzles: Frozen<List<Puzzle>>,
   // The puzzle that's chosen in the menu, or being played.
   pub readonly selected: Size = 0,
   pub readonly is_playing: Bool = false,
@@ -16,16 +18,20 @@ pub type App {
   rng: random.Rng,
 }
 
-pub fn App.new(seed: Int, take archive: Archive) -> App { App { archive, rng: random.new(seed) } }
+pub fn App.new(seed: Int, take puzzles: List<Puzzle>, take archive: Archive) -> App {
+  require not puzzles.is_empty()
+
+  App { puzzles: Frozen.of(puzzles), archive, rng: random.new(seed) }
+}
 
 pub fn App.select(edit self, index: Size) {
-  require index < book.puzzles.size
+  require index < @puzzles.size
 
   @selected = index
 }
 
 pub fn App.open_selected(edit self) {
-  @resume(@games.get(@selected) else Game.new(book.puzzles[@selected], edit @rng))
+  @resume(@games.get(@selected) else Game.new(@puzzles[@selected], edit @rng))
 }
 
 // Plays on from this game, as the selected puzzle's.
@@ -36,7 +42,7 @@ pub fn App.resume(edit self, take game: Game) {
 
 // After the last puzzle, this goes back to the menu.
 pub fn App.open_next(edit self) {
-  if @selected + 1 == book.puzzles.size { return @open_menu() }
+  if @selected + 1 == @puzzles.size { return @open_menu() }
   @selected += 1
   @open_selected()
 }

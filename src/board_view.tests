@@ -12,7 +12,7 @@ import ./view
 with Fs, Disk, FileInfo, FileControl = FakeDisk.new()
 
 fn screen_of(game: Game, size: (Int, Int)) -> Text {
-  var app = App.new(0, Archive.open("done")), session = ui.Session.new(size)
+  var app = App.new(0, book.puzzles, Archive.open("done")), session = ui.Session.new(size)
   app.resume(game)
   session.render((edit provider) => with ui.View = edit provider { view.show(edit app) }).text()
 }

@@ -9,6 +9,7 @@ import terminal
 import extra/term_ui as ui
 import ./app { App }
 import ./archive { Archive }
+import ./book
 import ./quit_view
 import ./view
 
@@ -68,7 +69,7 @@ fn main() -> u8 {
     return io.report(1, "nesting: can't read the completed proofs: {e}")
   }
 
-  var app = App.new(Random.below(Int.max_value()), archive)
+  var app = App.new(Random.below(Int.max_value()), book.puzzles, archive)
   exit_code = play(edit app)
 
   app.archive.save_pending()

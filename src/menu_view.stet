@@ -5,8 +5,9 @@ import ./book { Puzzle }
 import ./styles
 
 pub fn show(edit app: App) {
-  count = book.puzzles.size
-  solved = book.puzzles.map(puzzle => app.archive.has_solved(puzzle))
+  count = app.puzzles.size
+  solved = app.puzzles.map(puzzle => app.archive.has_solved(puzzle))
+  longest_title = app.puzzles.map(puzzle => puzzle.title.size).max() else panic("there's no puzzle")
   ui.row(() => {
     ui.label("Proof Step Nesting", style: styles.heading, width: :fill)
     ui.label("{solved.count(is_solved => is_solved)} of {count} proved", style: styles.muted)
@@ -14,7 +15,10 @@ pub fn show(edit app: App) {
 
   ui.text("Order and nest the statements until each follows from what it can see.")
   ui.separator()
-  app.select(ui.list("puzzles", count, app.selected, index => entry(index, solved[index])))
+  app.select(ui.list("puzzles", count, app.selected, index => {
+    entry(index, app.puzzles[index], solved[index], longest_title)
+  }))
+
   ui.separator()
   styles.key_hints([("↑↓", "choose"), ("enter", "play"), ("?", "rules"), ("q", "quit")])
 
@@ -23,12 +27,11 @@ pub fn show(edit app: App) {
   if ui.is_pressed(:enter) or ui.is_pressed(:char(' ')) { app.open_selected() }
 }
 
-fn entry(index: Size, is_solved: Bool) {
-  puzzle = book.puzzles[index]
+fn entry(index: Size, puzzle: Puzzle, is_solved: Bool, longest_title: Size) {
   ui.row(gap: 1, () => {
     ui.label(if is_solved { "✓" } else { " " }, style: styles.good)
     ui.label("{index + 1}", align: :right, width: :fixed(2))
-    ui.label(puzzle.title, width: :fixed(21))
+    ui.label(puzzle.title, width: :fixed(longest_title + 1))
     ui.label(sequent(puzzle), width: :fill)
   })
 }

@@ -9,7 +9,7 @@ import ./book
 with Fs, Disk, FileInfo, FileControl = FakeDisk.new()
 
 fn after_keys(game: Game, keys: Str, size: (Int, Int) = (80, 24)) -> Frame {
-  var app = App.new(0, Archive.open("done")), session = ui.Session.new(size)
+  var app = App.new(0, book.puzzles, Archive.open("done")), session = ui.Session.new(size)
   app.resume(game)
   session.send_keys(keys)
   session.render((edit provider) => with ui.View = edit provider { show(edit app) })
