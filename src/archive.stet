@@ -21,7 +21,21 @@ pub type Archive {
 // The folder isn't made until there's a proof to put in it.
 pub fn Archive.open(folder: Path) -> Archive {
   names = io.list_names(folder) catch io.Error { reason: :missing, .. } { [] }
-  Archive { folder, solved_stems: Set.of(names.filter_map(name => stem_of_file(name))) }
+  var solved_stems = Set<Text>()
+  for name in names {
+    stem = stem_of_file(name) else continue
+
+    // The subfolder for a sheet such as dominoes-1.txt.txt is named like a saved proof.
+    if not is_folder("{folder}/{name}") { solved_stems.add(stem) }
+  }
+
+  Archive { folder, solved_stems }
+}
+
+// What can't be looked up, such as a link to a proof that's kept elsewhere, is no sheet's
+// subfolder.
+fn is_folder(path: Path) -> Bool {
+  (io.stat(path)?.kind == :folder) catch _ { false }
 }
 
 pub fn Archive.has_solved(self, puzzle: Puzzle) -> Bool { @solved_stems.has(puzzle.stem) }

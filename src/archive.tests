@@ -1,3 +1,4 @@
+import file_details
 import sim
 import system { FakeDisk }
 import tasks
@@ -90,6 +91,15 @@ test "whatever already has the name is left alone" {
   archive.add(first_proof())
   expect io.read_text("done/swap-the-halves-2.txt") == first_text + "My notes"
   expect io.read_text("done/swap-the-halves-3.txt") == first_text
+}
+
+test "a subfolder that's named like a saved proof ticks nothing, though a link does" {
+  var inner = Archive.open("done/dominoes-1.txt")
+  inner.add(first_proof())
+  file_details.make_symlink("../elsewhere.txt", "done/neighbors-1.txt")
+
+  outer = Archive.open("done")
+  expect book.puzzles.filter(puzzle => outer.has_solved(puzzle)) == [puzzle_named("Neighbors")]
 }
 
 test "proofs wait while the disk is full" {

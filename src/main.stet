@@ -16,6 +16,7 @@ import ./view
 // No file is ever replaced or removed.
 claim never uses files except [
   io.list_names,
+  io.stat,
   io.read_text,
   io.make_folders,
   io.save_new,
