@@ -1,7 +1,8 @@
-// nesting [--folder FOLDER]
+// nesting [--folder FOLDER] [--puzzles FILE]
 //
 // A logic puzzle that fills the terminal.
 import cli
+import file_details
 import io
 import screen_io { ScreenIo }
 import system
@@ -9,8 +10,9 @@ import terminal
 import extra/term_ui as ui
 import ./app { App }
 import ./archive { Archive }
-import ./book
+import ./book { Puzzle }
 import ./quit_view
+import ./sheet
 import ./view
 
 // No file is ever replaced or removed.
@@ -18,6 +20,8 @@ claim never uses files except [
   io.list_names,
   io.stat,
   io.read_text,
+  file_details.open_regular_file,
+  io.File.read_all,
   io.make_folders,
   io.save_new,
   io.sync_parent,
@@ -28,10 +32,11 @@ claim never uses ui.quit except [quit_view.quit_or_ask, quit_view.answer]
 
 // Order the statements of a proof, and nest them under assumptions, until every one follows.
 data Options {
-  folder: cli.File?,  // save completed proofs here, and not in ./completed-proofs
+  folder: cli.File?,   // save completed proofs here, and not in ./completed-proofs
+  puzzles: cli.File?,  // play the puzzles in this file, and not the built-in ones
 }
 
-Options is cli.Cli { folder as "--folder FOLDER" }
+Options is cli.Cli { folder as "--folder FOLDER", puzzles as "--puzzles FILE" }
 
 // How long the program has to finish after a signal such as SIGTERM.
 const time_to_stop = 5s
@@ -64,17 +69,28 @@ fn play(edit app: App) -> u8 {
   }
 }
 
-fn main() -> u8 {
-  options = cli.read<Options>("nesting") catch e { return cli.report(e) }
-  archive = Archive.open(options.folder?.path() else "completed-proofs") catch e {
+fn play_and_save(puzzles: [Puzzle], folder: Path) -> u8 {
+  archive = Archive.open(folder) catch e {
     return io.report(1, "nesting: can't read the completed proofs: {e}")
   }
 
-  var app = App.new(Random.below(Int.max_value()), book.puzzles, archive)
+  var app = App.new(Random.below(Int.max_value()), puzzles, archive)
   exit_code = play(edit app)
 
   app.archive.save_pending()
   problem = app.archive.problem else return exit_code
   for finished in app.archive.unsaved { Console.print(finished.text) }
   io.report(1, "nesting: the proofs above weren't saved: {system.unquoted_line(problem)}")
+}
+
+fn main() -> u8 {
+  options = cli.read<Options>("nesting") catch e { return cli.report(e) }
+  folder: Path = options.folder?.path() else "completed-proofs"
+  file = options.puzzles else return play_and_save(book.puzzles, folder)
+  loaded = sheet.load(file.path(), file.text(), folder) catch refused {
+    io.print_error(refused.report)
+    return 1
+  }
+
+  play_and_save(loaded.puzzles, loaded.folder)
 }

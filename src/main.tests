@@ -1,13 +1,15 @@
 // These tests run the real main on a fake terminal. Time is simulated, so waiting takes no time.
 import sockets { FakeSignals }
 import system { FakeDisk, FakeEnv, FakeLog, FakeStdin, FakeStdout }
-import unix { FakeTerminal }
+import unix { FakeStderr, FakeTerminal }
 import ./book
+import ./samples { book_titled, week1, with_line }
 
 with Env = FakeEnv.new(),
   Fs, Disk, FileInfo, FileControl = FakeDisk.new(),
   Log = FakeLog.new(),
   Signals = FakeSignals.new(),
+  Stderr = FakeStderr.new(),
   Stdin = FakeStdin { input: [], stays_open: true },
   Stdout, Console = FakeStdout.new(),
   Terminal = FakeTerminal.new()
@@ -163,4 +165,54 @@ test "a folder that can't be read is reported before the game starts" {
   run_as_written()
   io.save("completed-proofs", "not a folder")
   expect main() == 1 and Log.lines.any(line => line.contains("can't read the completed proofs"))
+}
+
+// Returns all that's drawn in a run that gets these keys and then q.
+fn drawn_by(arguments: Str, keys: Str = "") -> Text {
+  Env.arguments = arguments.words().map(word => "{word}")
+  Stdout.out.clear()
+  Stdin.after(1s, "{keys}q")
+  expect main() == 0
+  Stdout.out.utf8_lossy()
+}
+
+test "a sheet's ticks come from its own subfolder" {
+  run_as_written()
+  io.make_folders("copies")
+  for name in ["week1.txt", "week2.txt", "copies/week1.txt"] { Fs.files[name] = copy week1.bytes }
+  expect drawn_by("--puzzles week1.txt", first_puzzle_keys).contains("0 of 2 proved")
+  expect io.list_names("completed-proofs/week1") == ["exercise-1.1-1.txt"]
+
+  expect drawn_by("--puzzles ./week1.txt").contains("1 of 2 proved")
+  expect drawn_by("--puzzles copies/week1.txt").contains("1 of 2 proved")
+  expect drawn_by("--puzzles week2.txt").contains("0 of 2 proved")
+  expect drawn_by("").contains("0 of {book.puzzles.size} proved")
+
+  expect drawn_by("--puzzles week1.txt --folder mine", first_puzzle_keys).contains("0 of 2 proved")
+  expect io.list_names("mine/week1") == ["exercise-1.1-1.txt"]
+}
+
+test "a win ticks nothing elsewhere, however alike the titles and the files' names are" {
+  run_as_written()
+  names = ["a.txt", "a.txt.txt", "completed-proofs.txt", "swap-the-halves-2.txt.txt"]
+  for name in names {
+    Fs.files[name] = book_titled(["Swap the halves"]).into_bytes()
+  }
+
+  runs = names.map(name => "--puzzles {name}") + [""]
+  winner = each(0..runs.size)
+  _ = drawn_by(runs[winner], first_puzzle_keys)
+  for at, arguments in runs { expect drawn_by(arguments).contains("✓") == (at == winner) }
+}
+
+test "a sheet with mistakes doesn't start, and each faulty puzzle gets a line" {
+  run_as_written()
+  io.save("week1.txt", with_line(with_line(week1, 7, `~Q /\ P \/ R`), 17, "false"))
+  Env.arguments = ["--puzzles", "week1.txt"]
+  expect main() == 1 and Stdout.out.is_empty() and Log.lines.is_empty()
+  expect Stderr.bytes.utf8_lossy()
+    == "week1.txt:7: this line can't be read: "
+      + "it needs parentheses to show which parts belong together\n"
+      + "week1.txt:17: ¬ elim 13, 16 would give this, "
+      + "but line 16 is under the assumption RAIN, whose box ended at line 16.\n"
 }
