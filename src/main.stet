@@ -1,4 +1,4 @@
-// nesting [--folder FOLDER] [--puzzles FILE]
+// nesting [--folder FOLDER] [--puzzles FILE [--check]]
 //
 // A logic puzzle that fills the terminal.
 import cli
@@ -34,7 +34,8 @@ claim never uses ui.quit except [quit_view.quit_or_ask, quit_view.answer]
 data Options {
   folder: cli.File?,   // save completed proofs here, and not in ./completed-proofs
   puzzles: cli.File?,  // play the puzzles in this file, and not the built-in ones
-}
+  check: Bool,         // only look for mistakes in that file
+} where not check or puzzles is not none, "--check needs --puzzles FILE"
 
 Options is cli.Cli { folder as "--folder FOLDER", puzzles as "--puzzles FILE" }
 
@@ -90,6 +91,11 @@ fn main() -> u8 {
   loaded = sheet.load(file.path(), file.text(), folder) catch refused {
     io.print_error(refused.report)
     return 1
+  }
+
+  if options.check {
+    Console.print("{loaded.puzzles.size.with_noun("puzzle", "puzzles")}, no mistakes")
+    return 0
   }
 
   play_and_save(loaded.puzzles, loaded.folder)

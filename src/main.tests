@@ -208,11 +208,43 @@ test "a win ticks nothing elsewhere, however alike the titles and the files' nam
 test "a sheet with mistakes doesn't start, and each faulty puzzle gets a line" {
   run_as_written()
   io.save("week1.txt", with_line(with_line(week1, 7, `~Q /\ P \/ R`), 17, "false"))
-  Env.arguments = ["--puzzles", "week1.txt"]
+  Env.arguments = each(["--puzzles", "week1.txt"], ["--puzzles", "week1.txt", "--check"])
   expect main() == 1 and Stdout.out.is_empty() and Log.lines.is_empty()
   expect Stderr.bytes.utf8_lossy()
     == "week1.txt:7: this line can't be read: "
       + "it needs parentheses to show which parts belong together\n"
       + "week1.txt:17: ¬ elim 13, 16 would give this, "
       + "but line 16 is under the assumption RAIN, whose box ended at line 16.\n"
+}
+
+const built_in_file: [u8] = embed "book.txt"
+
+test "--check counts the puzzles, needs no terminal and makes no folder" {
+  Terminal.attached = false
+  (text, count) = each(
+    (week1, "2 puzzles"),
+    ("\u{feff}" + week1.replace("\n\n\n", "\n  \n  \n").replace("\n", "\r\n"), "2 puzzles"),
+    (built_in_file.utf8_lossy(), "{book.puzzles.size} puzzles"),
+    (book_titled(["Alone"]), "1 puzzle"),
+  )
+  io.save("week1.txt", text)
+  Env.arguments = ["--puzzles", "week1.txt", "--check"]
+  expect main() == 0 and Stdout.out.utf8_lossy() == "{count}, no mistakes\n"
+  expect Stderr.bytes.is_empty() and Log.lines.is_empty() and io.list_names(".") == ["week1.txt"]
+}
+
+test "--check without --puzzles is a usage error" {
+  Env.arguments = each(["--check"], ["--check", "--folder", "mine"])
+  expect main() == 2 and Stdout.out.is_empty()
+  expect Log.lines.any(line => line.contains("--check needs --puzzles FILE"))
+}
+
+test "a mistake in the whole file is one line that begins with its name" {
+  io.save("comments.txt", "# Week 1\n")
+  io.save("latin.txt", concat([week1, [0xff]]))
+  io.save("...txt", week1)
+  name = each("./missing.txt", "comments.txt", "latin.txt", "...txt")
+  Env.arguments = each(["--puzzles", name], ["--check", "--puzzles", name])
+  expect main() == 1 and Stdout.out.is_empty() and Log.lines.is_empty()
+  expect Stderr.bytes.lines() is [line] and line.starts_with("{name}: ")
 }
