@@ -1,8 +1,9 @@
+import random
 import system { FakeDisk }
 import ./archive { Archive }
 import ./checker
 import ./samples { book_titled, long_sheet, long_title, week1, with_line, without_lines }
-import ./solver { arranged }
+import ./solver { arranged, dealt }
 
 with Fs, Disk, FileInfo, FileControl = FakeDisk.new()
 
@@ -173,4 +174,70 @@ test "a win ticks no puzzle whose title is nearly the same" {
 
   later = Archive.open("done")
   expect book.filter(puzzle => later.has_solved(puzzle)) == [winner]
+}
+
+// Repeats, drops or moves a line, or types something into one.
+fn with_slip(text: Str, edit rng: random.Rng) -> Text {
+  pieces = ["|", "| ", "given ", "assume ", "~", "(", ")", ` \/ P`, "false", "#", " ", "\n", "\x1b"]
+  var lines: List<Text> = text.split('\n').map(line => "{line}")
+  (at, other) = (rng.below(lines.size), rng.below(lines.size))
+  piece = pieces[rng.below(pieces.size)]
+  match rng.below(5) {
+    0 => lines.insert(other, lines[at])
+    1 => _ = lines.remove(at)
+    2 => lines.swap(at, other)
+    3 => lines[at] = piece + lines[at]
+    else => lines[at] += piece
+  }
+
+  lines.join("\n")
+}
+
+// Spells a row one way, without parsing it. formula.tests covers the parentheses.
+fn bare(row: Str) -> Text {
+  var text: Text = row
+  for (typed, shown) in [(`/\`, "∧"), (`\/`, "∨"), ("~", "¬"), ("->", "→"), ("false", "⊥")] {
+    text = text.replace(typed, shown)
+  }
+
+  text.replace(" ", "").replace("(", "").replace(")", "")
+}
+
+table keyword(role: scope.Role) -> Str {
+  :premise    => "given"
+  :assumption => "assume"
+  :step       => ""
+}
+
+fn expect_as_written_and_winnable(puzzle: Puzzle, rows: [Row], seed: Int) {
+  expect puzzle.title == rows[0].text and puzzle.tip == rows[1].text
+  read = puzzle.original.map(line => "{"|".repeat(line.depth())}{keyword(line.role)}{line.formula}")
+  expect read.map(row => bare(row)) == rows[2..].map(row => bare(row.text))
+  expect not dealt(puzzle, seed).board.is_won()
+  expect arranged(puzzle, puzzle.original, seed).board.is_won()
+}
+
+test "after any slips, a sheet has its mistakes located, or is as written and can be won" {
+  var rng = random.new(0), accepted = 0
+  for whole in source.utf8_lossy().split_text("\n\n").map(text => "{text}") + [week1] {
+    for seed in 0..120 {
+      var text = whole
+      for _ in 0..=seed % 3 { text = with_slip(text, edit rng) }
+
+      written = entries.split(text)
+      faulty = mistakes_in(text).map(((line, _)) => {
+        written.find_where(rows => rows.any(row => row.number == line)) else panic("no such row")
+      })
+
+      expect faulty.is_sorted() and Set.of(faulty).size == faulty.size
+      if not faulty.is_empty() { continue }
+
+      book = parse(text)
+      expect book.size == written.size
+      for at, puzzle in book { expect_as_written_and_winnable(puzzle, written[at], seed) }
+      accepted += 1
+    }
+  }
+
+  expect accepted >= 100
 }
