@@ -1,8 +1,9 @@
 // Types into the built program, PROGRAM, on a terminal of its own, and checks what it draws.
 //
-// It wins one puzzle, tries the longest and quits, which asks first. Whole screens are tested with
-// a ui.Session.
+// It wins one puzzle, tries the longest and quits, which asks first. Then it checks and plays the
+// largest sheet. Whole screens are tested with a ui.Session.
 import exec
+import file_details
 import io
 import net
 import tasks
@@ -22,9 +23,31 @@ fn main() {
   play(exec.any_program(program, ["--folder", "class/mine"]), "class/mine")
   if io.exists("completed-proofs") { panic("it made completed-proofs in spite of --folder") }
   play(exec.any_program(program, []), "completed-proofs")
+
+  io.save("largest.txt", largest_sheet())
+  said =
+    exec.output(exec.any_program(program, ["--puzzles", "largest.txt", "--check"]), timeout: 10s)
+  if said != "99 puzzles, no mistakes\n" { panic("--check said {said}") }
+  if io.exists("completed-proofs/largest") { panic("--check made a folder") }
+  play_largest(exec.any_program(program, ["--puzzles", "largest.txt"]), "completed-proofs")
+  play_largest(exec.any_program(program, ["--puzzles", "largest.txt", "--folder", "new"]), "new")
+
+  // Nothing ever writes to this pipe, so reading it would hang.
+  file_details.make_pipe("pipe", 0o600)
+  piped = exec.run(exec.any_program(program, ["--puzzles", "pipe", "--check"]), timeout: 10s)
+  if piped.status is not :exited(1) { panic("it didn't refuse a pipe") }
 }
 
-fn play(command: exec.Command, folder: Path) {
+// It has 1,000,000 bytes, and 99 puzzles with the longest titles and proofs.
+fn largest_sheet() -> Text {
+  rows = "given P\n" + "P \\/ Q\n".repeat(28) + `(P \/ Q) /\ P`
+  var sheet = ""
+  for number in 1..=99 { sheet.add("{number.zero_pad(30)}\nA tip.\n{rows}\n\n") }
+  sheet + "\n".repeat(1_000_000 - sheet.size)
+}
+
+// Starts the program, lets `session` type until it has quit, and waits for it to end.
+fn on_terminal<E>(command: exec.Command, session: fn(net.Conn, edit tui.Pane) fails E) {
   options = exec.Start {
     input: :terminal,
     output: :terminal,
@@ -37,6 +60,35 @@ fn play(command: exec.Command, folder: Path) {
   terminal = Exec.stream(child, :input) else panic("it has no terminal")
   var screen = tui.Pane.new(80, 24, 0)
   wait_for(terminal, edit screen, "Proof Step Nesting")
+  session(terminal, edit screen)
+
+  // Read to the end, since it can't end while the terminal's buffer is full.
+  while tasks.limit_waits(10s, () => terminal.next()) is not none {}
+  if not exec.wait_for_end(child) is :exited(0) { panic("it didn't end cleanly") }
+}
+
+fn play_largest(command: exec.Command, folder: Path) {
+  title = 99.zero_pad(30)
+  on_terminal(command, (terminal, edit screen) => {
+    terminal.add("j".repeat(98).bytes)
+    wait_for(terminal, edit screen, "99 {title}")
+
+    // The goal is dealt first, since every other order wins.
+    terminal.add("\r j".bytes)
+    wait_for(terminal, edit screen, "Proved!")
+    terminal.add("q".bytes)
+  })
+
+  if not io.exists("{folder}/largest/{title}-1.txt") { panic("it didn't save the sheet's proof") }
+}
+
+fn play(command: exec.Command, folder: Path) {
+  on_terminal(command, (terminal, edit screen) => win_and_quit(terminal, edit screen, folder))
+  saved = io.read_text("{folder}/swap-the-halves-1.txt")
+  if not saved.contains("4   Q ∧ P   ∧ intro") { panic("it saved {saved}") }
+}
+
+fn win_and_quit(terminal: net.Conn, edit screen: tui.Pane, folder: Path) {
   terminal.add("\r".bytes)
   wait_for(terminal, edit screen, "Goal: Q ∧ P")
 
@@ -51,11 +103,4 @@ fn play(command: exec.Command, folder: Path) {
   terminal.add("q".bytes)
   wait_for(terminal, edit screen, "Quit and lose 1 unfinished puzzle?")
   terminal.add("y".bytes)
-
-  // Read to the end, since it can't end while the terminal's buffer is full.
-  while tasks.limit_waits(10s, () => terminal.next()) is not none {}
-  if not exec.wait_for_end(child) is :exited(0) { panic("it didn't end cleanly") }
-
-  saved = io.read_text("{folder}/swap-the-halves-1.txt")
-  if not saved.contains("4   Q ∧ P   ∧ intro") { panic("it saved {saved}") }
 }
