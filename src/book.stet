@@ -22,6 +22,9 @@ pub type Puzzle {
   pub readonly original: List<Line>,
   pub readonly goal: Formula,
 }
+  // Its statements can be arranged to win, and can be dealt so that they don't.
+  claim is_well_nested(@original) and checker.is_valid(@original, @goal)
+  claim deal.unsolved_order(@original, @goal) is not none
 
 pub type Refusal =
   | no_puzzles
@@ -48,13 +51,32 @@ fn parse_source() -> List<Puzzle> {
   parse(text) catch refusal { panic("{refusal.report("book.txt")}") }
 }
 
+spec fn has_distinct_stems(book: [Puzzle]) -> Bool {
+  every later in 0..book.size {
+    every sooner in 0..later { book[sooner].stem != book[later].stem }
+  }
+}
+
 pub fn parse(text: Str) -> List<Puzzle> {
+  claim terminates
+  claim if succeeds {
+    1 <= result.size <= 99 and result.size == entries.split(text).size
+  }
+
+  claim if succeeds { has_distinct_stems(result) }
+
   written = entries.split(text)
   if written.is_empty() { fail Refusal.no_puzzles }
   if written.size > max_puzzles { fail Refusal.too_many_puzzles }
 
   var book = List<Puzzle>(), mistakes = List<Mistake>()
   for at, rows in written {
+    invariant if mistakes.is_empty() {
+      book.size == at and every done in 0..at { stem_of(written[done][0].text) == book[done].stem }
+    }
+
+    invariant if mistakes.is_empty() { has_distinct_stems(book) }
+
     puzzle = parse_puzzle(rows, written[..at]) catch found {
       mistakes.push(found)
       continue
@@ -73,7 +95,10 @@ fn mistake_at(row: Row, flaw: Flaw) -> Mistake { Mistake { line: row.number, fla
 // The order of the checks decides which of several mistakes is reported.
 fn parse_puzzle(rows: [Row], earlier: [List<Row>]) -> Puzzle {
   require not rows.is_empty()
-  claim if succeeds { checker.is_valid(result.original, result.goal) }
+  claim if succeeds { stem_of(rows[0].text) == result.stem }
+  claim if succeeds {
+    every other in earlier { stem_of(other[0].text) != result.stem }
+  }
 
   title = rows[0]
   if title.text.has_controls() { fail mistake_at(title, :control_character) }

@@ -58,6 +58,9 @@ fn eat_connective(edit input: scan.Scanner) -> Connective? {
 }
 
 fn parse_compound(edit input: scan.Scanner) -> Formula {
+  decreases (input.remaining(), 1)
+  claim input.remaining() <= (old input).remaining()
+
   left = parse_operand(edit input)
   connective = eat_connective(edit input) else return left
   right = parse_operand(edit input)
@@ -73,6 +76,9 @@ fn parse_compound(edit input: scan.Scanner) -> Formula {
 }
 
 fn parse_operand(edit input: scan.Scanner) -> Formula {
+  decreases (input.remaining(), 0)
+  claim input.remaining() <= (old input).remaining()
+
   if input.eat_token("⊥") or input.eat_token("false") { return :contradiction }
   if input.eat_token("¬") or input.eat_token("~") { return :negation(parse_operand(edit input)) }
   if input.eat_token("(") {

@@ -84,8 +84,16 @@ fn play_and_save(puzzles: [Puzzle], folder: Path) -> u8 {
   io.report(1, "nesting: the proofs above weren't saved: {system.unquoted_line(problem)}")
 }
 
-fn main() -> u8 {
-  options = cli.read<Options>("nesting") catch e { return cli.report(e) }
+fn check_or_play(options: Options) -> u8 {
+  // One verdict on a sheet decides both whether it passes the check and whether it's played.
+  claim if succeeds and options.puzzles is not none {
+    (sheet.load returned _) == if options.check { result == 0 } else { play_and_save called }
+  }
+
+  claim if options.check {
+    run_on_screen never called and io.make_folders never called and io.save_new never called
+  }
+
   folder: Path = options.folder?.path() else "completed-proofs"
   file = options.puzzles else return play_and_save(book.puzzles, folder)
   loaded = sheet.load(file.path(), file.text(), folder) catch refused {
@@ -99,4 +107,9 @@ fn main() -> u8 {
   }
 
   play_and_save(loaded.puzzles, loaded.folder)
+}
+
+fn main() -> u8 {
+  options = cli.read<Options>("nesting") catch e { return cli.report(e) }
+  check_or_play(options)
 }
