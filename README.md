@@ -12,14 +12,15 @@ A logic puzzle for the terminal. You're dealt the statements of a short proof ab
     → elim 2, 4 would give this, but line 4 is under the assumption P, whose box
     ended at line 4.
 
-There are 21 puzzles, from swapping the halves of an "and" to De Morgan's laws. They're written out in src/book.txt, where you can add more. The build stops, and names the puzzle, if its proof isn't complete, its premises don't come first, it's won in every order, or its title doesn't make a file name of its own. Run `stet test` too, which checks that it fits the screen and that its title has only unaccented letters, spaces, hyphens and apostrophes.
+There are 21 puzzles, from swapping the halves of an "and" to De Morgan's laws. A tutor can set others in an exercise sheet, as shown below. The built-in ones are in src/book.txt, under the same rules, and a mistake there stops the build and names its line. If you add one, run `stet test` too, which checks that it fits the screen and that its title has only unaccented letters, spaces, hyphens and apostrophes.
 
 ## Running it
 It needs a terminal that shows UTF-8, and is at its best with 80 columns and 24 rows or more. Down to 20 columns every line keeps its mark, and a statement that doesn't fit ends with "…".
 
     stet build
-    tmp/main                     # saves proofs in ./completed-proofs
+    tmp/main                      # saves proofs in ./completed-proofs
     tmp/main --folder my-proofs
+    tmp/main --puzzles week1.txt  # plays an exercise sheet
 
 | Key | What it does |
 |-|-|
@@ -35,8 +36,46 @@ A line is marked ✓ if it's proved, ? if it follows from a line that isn't prov
 
 A completed proof is saved at once, with its rules and line references, in a text file such as contraposition-1.txt. A tick in the menu goes by the file's name alone, or by a win in this run. So you may annotate a saved proof, and a tick doesn't say that the proof is on the disk.
 
+## Setting an exercise sheet
+A sheet is a text file. Each puzzle has a title, a tip, and a proof whose last line is the goal. This is a whole sheet, week1.txt:
+
+    # Week 1
+    Exercise 1.1
+    Take it apart first.
+    given P /\ ~Q
+    P
+    ~Q
+    ~Q /\ P
+
+    Modus tollens
+    Assume it, and reach false.
+    given RAIN -> WET
+    given ~WET
+    | assume RAIN
+    | WET
+    | false
+    ~RAIN
+
+Check it before you hand it out. That needs no terminal, and writes no file.
+
+    $ tmp/main --puzzles week1.txt --check
+    2 puzzles, no mistakes
+
+- Premises come first, and begin with `given`. Any other line begins with a bar for each box that it's in, and `assume` opens the innermost one. Leave the rules out, since the game finds them.
+- Names are in capitals. You may write `/\`, `\/`, `~`, `->` and `false` for ∧, ∨, ¬, → and ⊥, and the game shows the symbols. `P /\ Q -> R` is refused, so write `(P /\ Q) -> R`.
+- Blank lines separate puzzles. A line that begins with # is skipped. A byte-order mark, Windows line ends and spaces around a line are ignored, and a tab counts as a space.
+- A title has up to 30 unaccented letters, digits, spaces, hyphens, apostrophes and full stops, and begins with a letter or digit. Titles name the saved proofs, so two have to differ by more than capitals, apostrophes, or a hyphen for a space.
+- A sheet is UTF-8, of at most 1,000,000 bytes, with 1 to 99 puzzles. A line has at most 200 characters, a statement 50 as it's shown, and a proof 30 lines.
+- Every line has to follow by a rule, the last has to be outside every box, and some order of the lines has to lose.
+
+With any mistake the game doesn't start, and the exit code is 1. Each faulty puzzle gets one line on standard error, in which every number is a line of the file. Without the bar before `false`, the sheet above gets:
+
+    week1.txt:15: ¬ elim 12, 14 would give this, but line 14 is under the assumption RAIN, whose box ended at line 14.
+
+A sheet's proofs go in a subfolder that's named as the file is, less any final ".txt", as in completed-proofs/week1/modus-tollens-1.txt. Its ticks come from there alone, and from wins in this run. Files with the same name share a subfolder, and so do week1 and week1.txt.
+
 ## What's proved
-Each of these says where its proof stops. None rules out a panic, and only a deal is proved to end.
+Each of these says where its proof stops. None rules out a panic, and only a deal and the checking of a sheet's text are proved to end.
 
 - **What a line may use.** A reason that's found for a line cites only earlier lines in its own or enclosing boxes, or completed boxes as a whole. If a rule gives the line from those, a reason is found. The choice among several that fit is only tested.
 - **The rules.** The twelve rules accept all that their textbook forms in src/textbook.stet do, and nothing else, and the rule that's picked is one that fits. The name and the description that are printed for each are only tested.
@@ -44,13 +83,14 @@ Each of these says where its proof stops. None rules out a panic, and only a dea
 - **The marks.** A line gets ✓ exactly when a rule gives it from premises, assumptions and lines that have ✓, where a box counts as its last line. Otherwise it gets ? if a rule gives it, and the line that it waits for is one that it needs and that isn't proved. If no rule does, it gets ✗. That each mark is drawn beside the right line, and stays in view on a narrow terminal, is only tested.
 - **Nothing false is accepted.** In any arrangement that wins, the goal is true whenever the premises are. In any arrangement at all, a line with ✓ is true whenever the premises and the assumptions over it are. Both are judged by truth tables, so they don't take the rules on trust, and the first doesn't trust the boxes either.
 - **A misused assumption.** If no rule gives a line, but one would from earlier lines or completed boxes that it can't see, that mistake is found, and the line's explanation is flagged as a misuse. A reason that cites a hidden box comes first. The rule fits its references, the one that's picked out is out of sight, and the box directly around that one ended where it's said to. The other ties, and putting this into words on the screen, are only tested.
-- **Dealing.** A deal always ends, and is never already won. That there's an order to deal is checked for each puzzle when the program is built.
+- **Dealing.** A deal always ends, and is never already won. That there's an order to deal is checked for each puzzle as it's read.
+- **Sheets.** Checking a sheet's text always ends. One that's accepted has 1 to 99 puzzles, and no two of them save under the same name. Each has been checked to have an arrangement that wins, and an order to deal that doesn't. `--check` exits with 0 on the same verdict that lets a sheet go on to be played, and never takes over the terminal, makes a folder or writes a file. It's only tested that a good sheet is accepted, that its statements are the ones that were written, that the other limits hold, which mistake is reported and where, and that a win ticks no other puzzle.
 - **Moving.** No deal, move or undo adds, loses or changes a statement or a premise, or changes a game's puzzle. Every box begins with an assumption, and no move or undo disturbs a proof that's won. It's only tested that each move does what the table above says, that the premises stay on top, and that the moves reach every arrangement, so that every puzzle can be won.
 - **Saving.** Only an arrangement that wins is written out, and the move that wins always tries to save it. Its text is then saved in a new file, or found in an old one, or kept with a problem to report, and a proof that's kept is tried again with each later save, and stays until it's saved. The program's only way to write a file is one that refuses a name that's taken. It's only tested that the text, the file's name and its folder are right, that the screen names that file, that no proof is saved twice, that the file survives a power cut, and that the problem is shown and the proof printed at the end.
 - **Quitting.** A request to quit ends the program at once exactly when no puzzle is unfinished, and otherwise raises the question. Of the answers, y quits and no other does, and all but Ctrl-C take the question away. Neither asking nor answering changes a puzzle, and no screen has another way to quit. It's only tested which puzzles count as unfinished, that q alone raises the question, that it's drawn with the right number, and that the answering key doesn't also reach the screen below.
 
 ## What else is only tested
-The screens, the keys, the menu, the command line and the exit codes, reading the book, and reading and writing formulas.
+The screens, the keys, the menu, the command line and the exit codes, reading a sheet's file, and reading and writing formulas.
 
 ## What's checked at run time
 Indexes and sizes, and a few facts that only a bug could break, such as that a puzzle is open when a move is made.
