@@ -1,5 +1,6 @@
 // The folder of completed proofs. Each is a text file, such as contraposition-1.txt, and those
 // files are the only record of which puzzles have been solved.
+import file_details
 import io
 import ./board { Board }
 import ./book { Puzzle }
@@ -32,10 +33,10 @@ pub fn Archive.open(folder: Path) -> Archive {
   Archive { folder, solved_stems }
 }
 
-// What can't be looked up, such as a link to a proof that's kept elsewhere, is no sheet's
-// subfolder.
+// A link isn't followed, since it may lead to a proof that's kept outside the program's limits.
+// What can't be looked up is no sheet's subfolder, so it goes by its name.
 fn is_folder(path: Path) -> Bool {
-  (io.stat(path)?.kind == :folder) catch _ { false }
+  (file_details.metadata(path, follow: false)?.kind == :folder) catch _ { false }
 }
 
 pub fn Archive.has_solved(self, puzzle: Puzzle) -> Bool { @solved_stems.has(puzzle.stem) }

@@ -18,7 +18,7 @@ import ./view
 // No file is ever replaced or removed.
 claim never uses files except [
   io.list_names,
-  io.stat,
+  file_details.metadata,
   io.read_text,
   file_details.open_regular_file,
   io.File.read_all,

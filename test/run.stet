@@ -36,6 +36,11 @@ fn main() {
   file_details.make_pipe("pipe", 0o600)
   piped = exec.run(exec.any_program(program, ["--puzzles", "pipe", "--check"]), timeout: 10s)
   if piped.status is not :exited(1) { panic("it didn't refuse a pipe") }
+
+  // The runtime would complain if this link were followed out of the folder of proofs.
+  file_details.make_symlink("../largest.txt", "completed-proofs/dominoes-1.txt")
+  errors = exec.run(exec.any_program(program, []), timeout: 10s).error.utf8_lossy()
+  if not errors.starts_with("nesting: can't use the terminal") { panic("it said {errors}") }
 }
 
 // It has 1,000,000 bytes, and 99 puzzles with the longest titles and proofs.
