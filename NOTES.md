@@ -1,14 +1,11 @@
 # Notes
 
-## Open question
-- Do `week1` and `week1.txt` have the same name? Both give the subfolder week1, so a win in one ticks a puzzle of the same title in the other. They count as the same name for now, as do names that the disk doesn't tell apart.
-
 ## Rules that must always hold
 1. A line relies only on earlier lines in its own or enclosing boxes, or on a completed box as a whole. An assumption is never used after its box has ended.
 2. I never win with a goal that doesn't follow from the premises, or that stands only inside an assumption.
 3. Any valid arrangement wins, whether or not it matches the original.
-4. No move adds, loses or changes a statement or a premise.
-5. Every puzzle can be won with the keys, and none is dealt already won. A deal always ends.
+4. No move or deal adds, loses or changes a statement or a premise.
+5. Every puzzle can be won with the keys, and none is dealt already won, even by o. A deal always ends.
 6. A proof that I complete is saved with its rules and line references, or I'm told that it wasn't. Saving never replaces an earlier proof, and the file that I'm told of holds the proof on the screen.
 7. If a line fails only because it relies on a line or a completed box inside a box that has ended, I'm told so.
 8. What I'm told then is true: the rule fits those references, the one that's named is out of sight, and that assumption's box ended at that line.
@@ -18,12 +15,14 @@
 12. Every puzzle in an accepted sheet has just the statements that were written.
 13. `--check` accepts exactly the sheets that play, and writes no file. No sheet crashes or hangs the program.
 14. A win never ticks another puzzle: in its sheet, in a sheet of another name, or built in.
+15. Undoing a deal made with o brings back exactly the lines and boxes that I had.
 
 ## Other rules
 - There are twelve rules, for classical logic: intro and elim for each of ∧, ∨, → and ¬, with ⊥ for a contradiction, ⊥ elim, ¬¬ elim, proof by contradiction and repeat. Shortcuts such as modus tollens don't count as a single rule.
 - A box as a whole proves that its assumption leads to its last line, which mustn't be in an inner box. It's cited for no other line.
 - A statement needn't be used. If the goal is proved without one, it may stand anywhere that it follows, or be assumed in a box that nothing uses.
 - The premises stay at the top. The goal needn't be the last line, and any line with the goal's statement counts as the goal.
+- o deals the statements as the proof is written, unless that order would win with no boxes, as in "Swap the halves". Then one line is dealt higher, by the fewest places that leave the puzzle unwon. If several lines would do, it's the first of them.
 - A line that's carried into the middle of a box joins it. A line that leaves a box with ← takes the rest of that box's lines with it.
 - If several reasons fit a line, one that rests on proved lines is preferred, then one that cites lines to one that cites boxes, and then the fewest and nearest.
 - If several reasons would fit a line but for what's out of sight, one that cites a hidden box is shown before any that doesn't. After that, lines come before boxes, and then the fewest references. Each reference in turn is one that's in sight if possible, and then the nearest.
@@ -38,12 +37,13 @@
 - If the folder of proofs exists but can't be listed, the program says so and doesn't start.
 - On a short terminal, the heading, the explanation and the list of keys are cut, so that the cursor's line stays in view.
 - On a narrow terminal, the statements and boxes are cut at the right, just enough for the marks that are on the screen. A statement that's cut ends with "…", which is all that shows of one whose boxes fill the row. The reason after a mark may be cut with no sign.
-- At any width, there's a space between a puzzle's title and its progress. At 80 columns the menu shows whole titles.
+- At any width, there's a space between a puzzle's title and its progress, and between the menu's heading and its count. At 80 columns the menu shows whole titles.
 - A sheet is the file that `--puzzles` names. It has to be an ordinary file, or a link to one. A pipe or a device counts as unreadable, since it could keep the program waiting.
 - A comment may be indented, may be of any length, and may hold any character. Other lines are measured without the spaces around them, in Unicode code points.
 - Control characters are those of Unicode's category Cc, such as Esc, a form feed or a carriage return that ends no line. A title's apostrophe is the straight one.
 - Bars count only at the start of a line. `given`, `assume` and `false` are in lower case, so `FALSE` is a letter like `RAIN`.
 - A proof that's too long is reported at its 31st line. A title clashes with any earlier title that's allowed, even if that puzzle has a mistake further down.
+- Sheets whose names the disk doesn't tell apart have the same name, as `week1` and `week1.txt` do, so they share their ticks.
 - The names that give no subfolder are `.txt`, `..txt` and `...txt`.
 - A folder never ticks a puzzle, even if it's named like a saved proof, as the subfolder for `dominoes-1.txt.txt` is.
 - `--check` doesn't look at the folder of proofs. So a sheet that it accepts still doesn't start if its subfolder can't be listed, as when a file has that name.
