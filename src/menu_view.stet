@@ -8,7 +8,7 @@ pub fn show(edit app: App) {
   count = app.puzzles.size
   solved = app.puzzles.map(puzzle => app.archive.has_solved(puzzle))
   longest_title = app.puzzles.map(puzzle => puzzle.title.size).max() else panic("there's no puzzle")
-  ui.row(() => {
+  ui.row(gap: 1, () => {
     ui.label("Proof Step Nesting", style: styles.heading, width: :fill)
     ui.label("{solved.count(is_solved => is_solved)} of {count} proved", style: styles.muted)
   })

@@ -63,6 +63,21 @@ test "a narrow menu shows that a puzzle's statements are cut" {
   }
 }
 
+test "at any width, there's a space between the menu's heading and its count" {
+  var player = Player.new(), headings = Map<Int, Text>()
+  for columns in 1..=80 {
+    player.session.resize((columns, 24))
+    heading: Text = player.press("").cut('\n').0.trim()
+    if heading.cut('0') is (name, some(_)) { expect name.is_empty() or name.ends_with(" ") }
+    if columns >= 20 { expect heading.ends_with(" 0 of {book.puzzles.size} proved") }
+    headings[columns] = heading.cut('0').0
+  }
+
+  expect headings[35] == "Proof Step Nesting "
+  expect headings[34] == "Proof Step Nesti… "
+  expect headings[20] == "Pr… "
+}
+
 test "j and k stop at the ends of the menu, and Space opens a puzzle" {
   var player = Player.new()
   _ = player.press("jjkkk ")
