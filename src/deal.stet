@@ -24,6 +24,24 @@ pub fn random_order(
   unsolved_order(original, goal) else panic("the book has no puzzle that's won in every order")
 }
 
+// Keeps as close to the written order as it can. A proof that needs no box would win in that order,
+// so one of its lines is then raised, by as few places as will do. Moving several is never closer,
+// since it only takes one line that comes before what it needs.
+pub fn closest_order(original: [Line], goal: Formula) -> List<Line> {
+  flat = flattened(original)
+  if not is_complete(flat, goal) { return flat }
+
+  first_step = flat.count(line => line.role is :premise)
+  for places in 1..flat.size {
+    for at in first_step + places..flat.size {
+      lines = raised(flat, at, at - places)
+      if not is_complete(lines, goal) { return lines }
+    }
+  }
+
+  panic("the book has no puzzle that's won in every order")
+}
+
 // Returns an order that doesn't win, if there is one. A step that comes first sees only the
 // premises, so if each of them follows even there, every order wins.
 pub fn unsolved_order(original: [Line], goal: Formula) -> List<Line>? {
@@ -52,6 +70,12 @@ fn flattened(lines: [Line]) -> List<Line> {
     role: if line.role is :premise { :premise } else { :step },
     level: 0,
   })
+}
+
+fn raised(lines: [Line], from: Size, to: Size) -> List<Line> {
+  require to <= from < lines.size
+
+  lines[..to] + [lines[from]] + lines[to..from] + lines[from + 1..]
 }
 
 fn shuffled_from(lines: [Line], first: Size, edit rng: random.Rng) -> List<Line> {

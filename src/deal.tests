@@ -33,3 +33,70 @@ test "every order that doesn't win gets dealt" {
 
   expect orders.keys().sorted() == ["P; Q ∧ P; Q", "Q ∧ P; P; Q", "Q ∧ P; Q; P", "Q; Q ∧ P; P"]
 }
+
+fn closest(rows: Str) -> List<Line> {
+  lines = read(rows)
+  closest_order(lines, lines[lines.size - 1].formula)
+}
+
+test "a proof that needs a box is dealt as it's written" {
+  expect closest("given P; | assume Q; | P; Q → P") == read("given P; Q; P; Q → P")
+}
+
+test "a proof that needs no box has the first line raised that then doesn't follow" {
+  expect closest("given P ∧ Q; P; Q; Q ∧ P") == read("given P ∧ Q; P; Q ∧ P; Q")
+  expect closest("given P ∧ Q; P; P ∨ R; Q; Q ∨ R") == read("given P ∧ Q; P ∨ R; P; Q; Q ∨ R")
+}
+
+test "a proof whose box does no work isn't dealt won" {
+  expect closest("given P ∧ Q; | assume Q; P; P ∨ R") == read("given P ∧ Q; Q; P ∨ R; P")
+}
+
+test "a line is raised further if swapping any two neighbors still wins" {
+  expect closest("given P ∧ Q; P; Q; P ∨ R") == read("given P ∧ Q; P ∨ R; P; Q")
+  expect closest("given P ∧ Q; Q; P; P; P ∨ R") == read("given P ∧ Q; Q; P ∨ R; P; P")
+}
+
+// Returns every order of the numbers below `count`.
+fn all_orders(count: Size) -> List<List<Int>> {
+  if count == 0 { return [[]] }
+  all_orders(count - 1)
+    .flat_map(order => List.filled_by(count, at => order[..at] + [count - 1] + order[at..]))
+}
+
+fn pairs_out_of_order(order: [Int]) -> Int {
+  var pairs = 0
+  for at, number in order { pairs += order[..at].count(above => above > number) }
+  pairs
+}
+
+// Returns a premise and five steps that follow with no box, often with repeats and spare lines.
+fn any_flat_proof(edit rng: random.Rng) -> List<Line> {
+  steps = read("P; Q; P ∨ Q; P ∨ R; Q ∧ P; P ∧ Q; (P ∨ Q) ∧ P")
+  var lines = read("given P ∧ Q")
+  while lines.size < 6 {
+    step = steps[rng.below(steps.size)]
+    if is_complete(lines + [step], step.formula) { lines.push(step) }
+  }
+
+  lines
+}
+
+test "of all the orders that don't win, none has fewer pairs out of order than the closest" {
+  var rng = random.new(0), distances = Set<Int>()
+  for _ in 0..300 {
+    original = any_flat_proof(edit rng)
+    goal = original[5].formula
+    unwon = all_orders(5)
+      .map(order => (pairs_out_of_order(order), original[..1] + order.map(at => original[at + 1])))
+      .filter(((_, lines)) => not is_complete(lines, goal))
+
+    // A sheet is refused if every order wins.
+    expect unwon.is_empty() == (unsolved_order(original, goal) is none)
+    fewest = unwon.map(((pairs, _)) => pairs).min() else continue
+    expect unwon.has((fewest, closest_order(original, goal)))
+    distances.add(fewest)
+  }
+
+  expect distances == Set.of([1, 2, 3, 4])
+}
