@@ -29,6 +29,7 @@ It needs a terminal that shows UTF-8, and is at its best with 80 columns and 24 
 | a | Make the line an assumption, which opens a box, or remove its box |
 | → ←, or l h | Put the line into the box above, or take it out |
 | u, r | Undo, or deal again |
+| o | Deal again in the order that the proof is written in, so that you can practise the boxes. If that order would win with no boxes, one line is dealt a little too high |
 | Enter | Start a puzzle, or go on to the next after a win |
 | ?, Esc, q | Show the rules, go to the menu, or quit. If a puzzle is unfinished, q asks first: y quits, and any other key goes back |
 

@@ -2,6 +2,7 @@
 import random
 import ./archive { Archive }
 import ./book { Puzzle }
+import ./deal { Order }
 import ./game { Command, Game }
 
 pub type App {
@@ -31,7 +32,7 @@ pub fn App.select(edit self, index: Size) {
 }
 
 pub fn App.open_selected(edit self) {
-  @resume(@games.get(@selected) else Game.new(@puzzles[@selected], edit @rng))
+  @resume(@games.get(@selected) else Game.new(@puzzles[@selected], :shuffled, edit @rng))
 }
 
 // Plays on from this game, as the selected puzzle's.
@@ -63,9 +64,9 @@ pub fn App.play(edit self, command: Command) {
   if game.board.is_won() and not was_won { @archive.add(game.board) }
 }
 
-pub fn App.redeal(edit self) {
+pub fn App.redeal(edit self, order: Order) {
   edit game = @games.get(@selected) else panic("no puzzle is open")
-  game.redeal(edit @rng)
+  game.redeal(order, edit @rng)
 }
 
 pub fn App.unfinished_count(self) -> Size { @games.count((_, game) => game.is_unfinished()) }

@@ -2,7 +2,7 @@
 import random
 import ./book { Puzzle }
 import ./checker
-import ./deal
+import ./deal { Order }
 import ./moves { Move, cards, is_well_nested }
 import ./scope { Line }
 
@@ -11,12 +11,17 @@ pub type Board { pub readonly puzzle: Puzzle, pub readonly lines: List<Line> }
   claim is_permutation(cards(@lines), cards(@puzzle.original))
   claim is_well_nested(@lines)
 
-// Deals the statements in a random order below the premises, with no boxes.
-pub fn Board.deal(puzzle: Puzzle, edit rng: random.Rng) -> Board {
+// Deals the statements below the premises, with no boxes.
+pub fn Board.deal(puzzle: Puzzle, order: Order, edit rng: random.Rng) -> Board {
   claim terminates
   claim result.puzzle == puzzle and not checker.is_valid(result.lines, puzzle.goal)
 
-  Board { puzzle: copy puzzle, lines: deal.random_order(puzzle.original, puzzle.goal, edit rng) }
+  lines = match order {
+    :shuffled => deal.random_order(puzzle.original, puzzle.goal, edit rng)
+    :written => deal.closest_order(puzzle.original, puzzle.goal)
+  }
+
+  Board { puzzle: copy puzzle, lines }
 }
 
 pub fn Board.is_won(self) -> Bool {

@@ -5,6 +5,8 @@ import ./formula { Formula }
 import ./moves { cards }
 import ./scope { Line }
 
+pub type Order = shuffled | written
+
 // Shuffles until an order doesn't win. Luck alone can't promise that, so after `shuffles` tries it
 // settles for a fixed order.
 pub fn random_order(

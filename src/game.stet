@@ -2,6 +2,7 @@
 import random
 import ./board { Board }
 import ./book { Puzzle }
+import ./deal { Order }
 import ./moves { Move }
 
 pub type Command = move(Move) | pick_up_or_drop | undo
@@ -21,8 +22,8 @@ pub type Game {
   claim every method { @board.puzzle == old @board.puzzle }
   claim every turn in @past { turn.board.puzzle == @board.puzzle }
 
-pub fn Game.new(puzzle: Puzzle, edit rng: random.Rng) -> Game {
-  board = Board.deal(puzzle, edit rng)
+pub fn Game.new(puzzle: Puzzle, order: Order, edit rng: random.Rng) -> Game {
+  board = Board.deal(puzzle, order, edit rng)
   Game { board, cursor: board.lines.count(line => line.role is :premise) }
 }
 
@@ -30,9 +31,9 @@ pub fn Game.new(puzzle: Puzzle, edit rng: random.Rng) -> Game {
 pub fn Game.is_unfinished(self) -> Bool { not @past.is_empty() and not @board.is_won() }
 
 // Deals the same puzzle again. That can be undone, like a move.
-pub fn Game.redeal(edit self, edit rng: random.Rng) {
+pub fn Game.redeal(edit self, order: Order, edit rng: random.Rng) {
   @past.push(@turn())
-  self = Game { ..Game.new(@board.puzzle, edit rng), past: @past }
+  self = Game { ..Game.new(@board.puzzle, order, edit rng), past: @past }
 }
 
 // Once the puzzle is won, only the cursor moves.

@@ -60,10 +60,33 @@ test "a new deal can be undone" {
   var game = dealt(puzzle_named("Neighbors")), rng = random.new(1)
   game.play(:move(:toggle_assumption))
   before = game.board
-  game.redeal(edit rng)
+  game.redeal(each(Order.all), edit rng)
   expect game.board.lines.all(line => line.depth() == 0)
   game.play(:undo)
   expect game.board == before
+}
+
+test "a deal in order doesn't depend on the play before it, and one undo brings that back" (
+  choice: u8,
+  commands: List<Command>,
+) {
+  puzzle = book.puzzles[choice % book.puzzles.size]
+  var game = dealt(puzzle), rng = random.new(1)
+  for command in commands { game.play(command) }
+  before = copy game
+  game.redeal(:written, edit rng)
+  expect Game { ..game, past: [] } == Game.new(puzzle, :written, edit rng)
+  game.play(:undo)
+  expect game == Game { ..before, is_holding: false, refusal: none }
+}
+
+test "every puzzle that has a box is dealt as it's written, and is won without carrying a line" {
+  puzzle = book.puzzles[each(0..book.puzzles.size)]
+  var rng = random.new(0), game = Game.new(puzzle, :written, edit rng)
+  commands = solver.commands_to_reach(game, puzzle.original)
+  expect commands.has(:pick_up_or_drop) == puzzle.original.all(line => line.depth() == 0)
+  for command in commands { game.play(command) }
+  expect game.board.is_won()
 }
 
 test "a refusal is shown until the next command" {

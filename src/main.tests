@@ -192,6 +192,13 @@ test "a sheet's ticks come from its own subfolder" {
   expect io.list_names("mine/week1") == ["exercise-1.1-1.txt"]
 }
 
+test "a sheet's puzzle is dealt in order, and its proof is saved like any other" {
+  run_as_written()
+  io.save("week1.txt", week1)
+  _ = drawn_by("--puzzles week1.txt", "j\roajljl")
+  expect io.read_text("completed-proofs/week1/modus-tollens-1.txt").contains("¬ intro 3–5")
+}
+
 test "a win ticks nothing elsewhere, however alike the titles and the files' names are" {
   run_as_written()
   names = ["a.txt", "a.txt.txt", "completed-proofs.txt", "swap-the-halves-2.txt.txt"]

@@ -30,7 +30,8 @@ pub fn show(edit app: App) {
     if ui.is_pressed(key) { app.play(command) }
   }
 
-  if ui.is_pressed(:char('r')) { app.redeal() }
+  if ui.is_pressed(:char('r')) { app.redeal(:shuffled) }
+  if ui.is_pressed(:char('o')) { app.redeal(:written) }
   if ui.is_pressed(:escape) { app.open_menu() }
   if ui.is_pressed(:enter) and app.game().board.is_won() { app.open_next() }
 }
@@ -90,7 +91,13 @@ fn status(game: Game, standings: [Standing], archive: Archive) {
 fn hints(game: Game) {
   if game.board.is_won() {
     styles.key_hints([("enter", "next puzzle"), ("↑↓", "read the lines")])
-    styles.key_hints([("r", "deal again"), ("?", "rules"), ("esc", "menu"), ("q", "quit")])
+    styles.key_hints([
+      ("r", "deal again"),
+      ("o", "deal in order"),
+      ("?", "rules"),
+      ("esc", "menu"),
+      ("q", "quit"),
+    ])
     return
   }
 
@@ -104,6 +111,7 @@ fn hints(game: Game) {
   styles.key_hints([
     ("u", "undo"),
     ("r", "deal again"),
+    ("o", "deal in order"),
     ("?", "rules"),
     ("esc", "menu"),
     ("q", "quit"),

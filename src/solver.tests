@@ -46,7 +46,7 @@ pub fn puzzle_named(title: Str) -> Puzzle {
 
 pub fn dealt(puzzle: Puzzle, seed: Int = 0) -> Game {
   var rng = random.new(seed)
-  Game.new(puzzle, edit rng)
+  Game.new(puzzle, :shuffled, edit rng)
 }
 
 // Returns a game that has been played until its lines are `target`.
