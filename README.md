@@ -84,7 +84,7 @@ Each of these says where its proof stops. None rules out a panic, and only a dea
 - **The marks.** A line gets ✓ exactly when a rule gives it from premises, assumptions and lines that have ✓, where a box counts as its last line. Otherwise it gets ? if a rule gives it, and the line that it waits for is one that it needs and that isn't proved. If no rule does, it gets ✗. That each mark is drawn beside the right line, and stays in view on a narrow terminal, is only tested.
 - **Nothing false is accepted.** In any arrangement that wins, the goal is true whenever the premises are. In any arrangement at all, a line with ✓ is true whenever the premises and the assumptions over it are. Both are judged by truth tables, so they don't take the rules on trust, and the first doesn't trust the boxes either.
 - **A misused assumption.** If no rule gives a line, but one would from earlier lines or completed boxes that it can't see, that mistake is found, and the line's explanation is flagged as a misuse. A reason that cites a hidden box comes first. The rule fits its references, the one that's picked out is out of sight, and the box directly around that one ended where it's said to. The other ties, and putting this into words on the screen, are only tested.
-- **Dealing.** A deal always ends, and is never already won. That there's an order to deal is checked for each puzzle as it's read.
+- **Dealing.** A deal always ends, has no boxes, and is never already won, whether it's shuffled or in order. One undo after a new deal brings back exactly the lines, the boxes and the cursor. The order that's worked out for o is the written one, unless that would win. It's only tested that o then finds another, and that none is closer. That there's an order to deal is checked for each puzzle as it's read.
 - **Sheets.** Checking a sheet's text always ends. One that's accepted has 1 to 99 puzzles, and no two of them save under the same name. Each has been checked to have an arrangement that wins, and an order to deal that doesn't. `--check` exits with 0 on the same verdict that lets a sheet go on to be played, and never takes over the terminal, makes a folder or writes a file. It's only tested that a good sheet is accepted, that its statements are the ones that were written, that the other limits hold, which mistake is reported and where, and that a win ticks no other puzzle.
 - **Moving.** No deal, move or undo adds, loses or changes a statement or a premise, or changes a game's puzzle. Every box begins with an assumption, and no move or undo disturbs a proof that's won. It's only tested that each move does what the table above says, that the premises stay on top, and that the moves reach every arrangement, so that every puzzle can be won.
 - **Saving.** Only an arrangement that wins is written out, and the move that wins always tries to save it. Its text is then saved in a new file, or found in an old one, or kept with a problem to report, and a proof that's kept is tried again with each later save, and stays until it's saved. The program's only way to write a file is one that refuses a name that's taken. It's only tested that the text, the file's name and its folder are right, that the screen names that file, that no proof is saved twice, that the file survives a power cut, and that the problem is shown and the proof printed at the end.

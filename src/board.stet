@@ -15,6 +15,7 @@ pub type Board { pub readonly puzzle: Puzzle, pub readonly lines: List<Line> }
 pub fn Board.deal(puzzle: Puzzle, order: Order, edit rng: random.Rng) -> Board {
   claim terminates
   claim result.puzzle == puzzle and not checker.is_valid(result.lines, puzzle.goal)
+  claim every line in result.lines { line.depth() == 0 }
 
   lines = match order {
     :shuffled => deal.random_order(puzzle.original, puzzle.goal, edit rng)

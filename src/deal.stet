@@ -30,6 +30,9 @@ pub fn random_order(
 // so one of its lines is then raised, by as few places as will do. Moving several is never closer,
 // since it only takes one line that comes before what it needs.
 pub fn closest_order(original: [Line], goal: Formula) -> List<Line> {
+  claim is_deal_of(result, original) and not is_valid(result, goal)
+  claim is_valid(flattened(original), goal) or cards(result) == cards(original)
+
   flat = flattened(original)
   if not is_complete(flat, goal) { return flat }
 
@@ -76,6 +79,7 @@ fn flattened(lines: [Line]) -> List<Line> {
 
 fn raised(lines: [Line], from: Size, to: Size) -> List<Line> {
   require to <= from < lines.size
+  claim is_permutation(result, lines) and is_permutation(cards(result), cards(lines))
 
   lines[..to] + [lines[from]] + lines[to..from] + lines[from + 1..]
 }

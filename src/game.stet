@@ -36,6 +36,16 @@ pub fn Game.redeal(edit self, order: Order, edit rng: random.Rng) {
   self = Game { ..Game.new(@board.puzzle, order, edit rng), past: @past }
 }
 
+// This is here for its claim: whatever the game, one undo takes back a new deal.
+pub fn undo_takes_back_a_deal(game: Game, order: Order, edit rng: random.Rng) -> Bool {
+  claim result
+
+  var later = copy game
+  later.redeal(order, edit rng)
+  later.play(:undo)
+  later.board.lines == game.board.lines and later.cursor == game.cursor
+}
+
 // Once the puzzle is won, only the cursor moves.
 pub fn Game.play(edit self, command: Command) {
   claim if (old @board).is_won() { @board == old @board }
