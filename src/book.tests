@@ -214,6 +214,7 @@ fn expect_as_written_and_winnable(puzzle: Puzzle, rows: [Row], seed: Int) {
   read = puzzle.original.map(line => "{"|".repeat(line.depth())}{keyword(line.role)}{line.formula}")
   expect read.map(row => bare(row)) == rows[2..].map(row => bare(row.text))
   expect not dealt(puzzle, seed).board.is_won()
+  expect not checker.is_complete(deal.closest_order(puzzle.original, puzzle.goal), puzzle.goal)
   expect arranged(puzzle, puzzle.original, seed).board.is_won()
 }
 

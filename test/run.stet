@@ -81,6 +81,12 @@ fn play_largest(command: exec.Command, folder: Path) {
     // The goal is dealt first, since every other order wins.
     terminal.add("\r j".bytes)
     wait_for(terminal, edit screen, "Proved!")
+
+    // That's also the last order that o tries.
+    terminal.add("o".bytes)
+    wait_for(terminal, edit screen, "1 line to prove")
+    terminal.add("u".bytes)
+    wait_for(terminal, edit screen, "Proved!")
     terminal.add("q".bytes)
   })
 
