@@ -76,22 +76,22 @@ With any mistake the game doesn't start, and the exit code is 1. Each faulty puz
 A sheet's proofs go in a subfolder that's named as the file is, less any final ".txt", as in completed-proofs/week1/modus-tollens-1.txt. Its ticks come from there alone, and from wins in this run. Files with the same name share a subfolder, and so do week1 and week1.txt.
 
 ## What's proved
-Each of these says where its proof stops. None rules out a panic, and only a deal and the checking of a sheet's text are proved to end.
+The proofs stop short of the keys and the screen: what each key does, and what's drawn, are only tested. No proof rules out a panic, and only dealing and checking a sheet's text are proved to end.
 
-- **What a line may use.** A reason that's found for a line cites only earlier lines in its own or enclosing boxes, or completed boxes as a whole. If a rule gives the line from those, a reason is found. The choice among several that fit is only tested.
-- **The rules.** The twelve rules accept all that their textbook forms in src/textbook.stet do, and nothing else, and the rule that's picked is one that fits. The name and the description that are printed for each are only tested.
-- **Winning.** An arrangement wins exactly when every line follows by a textbook rule from what it may use, and the goal stands outside every assumption.
-- **The marks.** A line gets ✓ exactly when a rule gives it from premises, assumptions and lines that have ✓, where a box counts as its last line. Otherwise it gets ? if a rule gives it, and the line that it waits for is one that it needs and that isn't proved. If no rule does, it gets ✗. That each mark is drawn beside the right line, and stays in view on a narrow terminal, is only tested.
-- **Nothing false is accepted.** In any arrangement that wins, the goal is true whenever the premises are. In any arrangement at all, a line with ✓ is true whenever the premises and the assumptions over it are. Both are judged by truth tables, so they don't take the rules on trust, and the first doesn't trust the boxes either.
-- **A misused assumption.** If no rule gives a line, but one would from earlier lines or completed boxes that it can't see, that mistake is found, and the line's explanation is flagged as a misuse. A reason that cites a hidden box comes first. The rule fits its references, the one that's picked out is out of sight, and the box directly around that one ended where it's said to. The other ties, and putting this into words on the screen, are only tested.
-- **Dealing.** A deal always ends, has no boxes, and is never already won, whether it's shuffled or in order. One undo after a new deal brings back exactly the lines, the boxes and the cursor. The order that's worked out for o is the written one, unless that would win. It's only tested that o then finds another, and that none is closer. That there's an order to deal is checked for each puzzle as it's read.
-- **Sheets.** Checking a sheet's text always ends. One that's accepted has 1 to 99 puzzles, and no two of them save under the same name. Each has been checked to have an arrangement that wins, and an order to deal that doesn't. `--check` exits with 0 on the same verdict that lets a sheet go on to be played, and never takes over the terminal, makes a folder or writes a file. It's only tested that a good sheet is accepted, that its statements are the ones that were written, that the other limits hold, which mistake is reported and where, and that a win ticks no other puzzle.
-- **Moving.** No deal, move or undo adds, loses or changes a statement or a premise, or changes a game's puzzle. Every box begins with an assumption, and no move or undo disturbs a proof that's won. It's only tested that each move does what the table above says, that the premises stay on top, and that the moves reach every arrangement, so that every puzzle can be won.
-- **Saving.** Only an arrangement that wins is written out, and the move that wins always tries to save it. Its text is then saved in a new file, or found in an old one, or kept with a problem to report, and a proof that's kept is tried again with each later save, and stays until it's saved. The program's only way to write a file is one that refuses a name that's taken. It's only tested that the text, the file's name and its folder are right, that the screen names that file, that no proof is saved twice, that the file survives a power cut, and that the problem is shown and the proof printed at the end.
-- **Quitting.** A request to quit ends the program at once exactly when no puzzle is unfinished, and otherwise raises the question. Of the answers, y quits and no other does, and all but Ctrl-C take the question away. Neither asking nor answering changes a puzzle, and no screen has another way to quit. It's only tested which puzzles count as unfinished, that q alone raises the question, that it's drawn with the right number, and that the answering key doesn't also reach the screen below.
+- **What a line may use.** A line's reason cites only what the line can see: earlier lines in its own or enclosing boxes, or completed boxes as a whole. If a rule gives the line from those, a reason is found. The choice among several that fit is only tested.
+- **The rules.** The twelve rules accept all that their textbook forms in src/textbook.stet do, and nothing else, and the rule that's picked is one that fits. Their printed names and descriptions are only tested.
+- **Winning.** An arrangement wins exactly when every line follows by a textbook rule from what it can see, and the goal stands outside every assumption.
+- **The marks.** A line gets ✓ exactly when a rule gives it from what it can see, using only premises, assumptions and lines that have ✓. A box counts as its last line. A line gets ? if a rule gives it only with the help of an unproved line, and the line that it's said to wait for is one of those. It gets ✗ if no rule gives it.
+- **Nothing false is accepted.** In any arrangement that wins, the goal is true whenever the premises are. In any arrangement at all, a line with ✓ is true whenever the premises and the assumptions over it are. Both are judged by truth tables, so they would catch a faulty rule.
+- **A misused assumption.** If no rule gives a line, but one would from earlier lines or completed boxes that it can't see, that's reported as a misuse. The report is true: the rule fits its references, the line or box that's blamed is out of sight, and the box directly around that ended where the report says. If several reasons would fit, one that cites a hidden box comes first. Any further choice among them, and the report's wording, are only tested.
+- **Dealing.** A deal has no boxes, and one undo after it brings back exactly the lines, the boxes and the cursor. No deal is already won, because each is checked as it's made. Dealing in order keeps the written order, unless that would win. It's only tested that another order is then found, and that none is closer.
+- **Sheets.** A sheet that's accepted has 1 to 99 puzzles, and no two of them save under the same name. Each puzzle is checked, as it's read, to have an arrangement that wins and an order to deal that doesn't. `--check` exits with 0 exactly when the sheet would be accepted for play, and never takes over the terminal, makes a folder or writes a file. It's only tested that a good sheet is accepted, that its statements are the ones that were written, that the other limits hold, which mistake is reported and where, and that a win ticks no other puzzle.
+- **Moving.** No deal, move or undo adds, loses or changes a statement or a premise, or swaps one puzzle for another. Every box begins with an assumption, and no move or undo disturbs a proof that's won. It's only tested that each move does what the table above says, that the premises stay on top, and that the moves reach every arrangement, so that every puzzle can be won.
+- **Saving.** Only a proof that wins is written out, and the move that wins always tries to save it. The proof then goes into a new file, is found in an old one, or is kept with a problem to report. One that's kept is tried again with each later save, until it's saved. No file is ever replaced. It's only tested that the text, the file's name and its folder are right, that no proof is saved twice, that the file survives a power cut, and that a proof that's still unsaved is printed at the end.
+- **Quitting.** Asking to quit, as q does, ends the program at once if no puzzle is unfinished, and otherwise raises the question. Then y quits, and any other key but Ctrl-C goes back. Neither asking nor answering changes a puzzle. Ctrl-C and signals are outside this proof: they end the program without asking, even while the question is up, and unfinished puzzles are lost. It's only tested which puzzles count as unfinished, and that the answering key doesn't also reach the screen below.
 
 ## What else is only tested
-The screens, the keys, the menu, the command line and the exit codes, reading a sheet's file, and reading and writing formulas.
+The menu, the command line and the exit codes, reading a sheet's file, and reading and writing formulas.
 
 ## What's checked at run time
 Indexes and sizes, and a few facts that only a bug could break, such as that a puzzle is open when a move is made.
