@@ -23,3 +23,28 @@ Each of these is as README.md or NOTES.md says, but could hurt a user.
 3. **A tick can be for a puzzle that was never solved.** Win "Modus tollens" in week1.txt, and then change that puzzle to a different proof under the same title. The new one is ticked. An empty dominoes-1.txt ticks "Dominoes" too. This matters if a tutor reuses a sheet's name, or goes by the ticks.
 4. **Ctrl-C drops unfinished puzzles without asking,** on any screen. The question says "any other key to go back", but Ctrl-C quits there too.
 5. **A sheet that passes `--check` may not start.** With a sheet named week1, `--puzzles week1 --folder .` stops at "it isn't a folder". If completed-proofs/week1 is a link to a folder elsewhere, it stops at "access is denied", after advice about package.stet that a student can't use.
+
+## 2027-01-08, second review, at ce1f2b2
+Two small bugs, each in a rare situation. I saw no wrong move or undo, and no panic. The code hasn't changed since the review above, so its findings stand.
+
+### What I tried
+I looked where that review didn't, with the built program in tmux.
+- What the keys do: 5,250 random keys over the 21 built-in puzzles, about half with NO_COLOR. Every carry, a, →, ← and undo agreed with a separate model of which lines are in which boxes, and so did the dimming, the underlining and the markers.
+- Ctrl-Z with `fg`, `bg`, a resize, and `kill` with a proof unsaved. Redirected input and output, the program piped into itself, TERM=dumb and the C locale.
+- A dozen ways to give the folder, a dangling link for it, names in it that aren't UTF-8, and 100,000 files under one puzzle's name. Starting, winning and saving among those took 1.3 s in all.
+- Removing a saved proof during play and coming back to it. The report of a failed save, at 20 to 80 columns and 1 to 16 rows.
+- The menu and the rules page on small terminals, tips that are long or hold Japanese, Hebrew or emoji, and boxes 25 deep.
+
+### Bugs
+1. **"Saved as" can name a file that's gone, or that holds a different proof.**
+   - Input: with no saved proofs, open "Swap the halves" and press o, ↓, Space, ↓, which wins with P above Q. Press Esc, and remove completed-proofs/swap-the-halves-1.txt. In a second run, win the same puzzle with Q above P. Back in the first run, press Enter.
+   - Right answer: the proof is saved again, or that file isn't named. Rule 6 in NOTES.md says that the file that I'm told of holds the proof on the screen.
+   - What it did: it showed the proof that ends "∧ intro 3, 2" over "Proved! Saved as completed-proofs/swap-the-halves-1.txt". That file held the other proof, which ends "∧ intro 2, 3". s did nothing, and q exited with 0, with the first proof in no file and not printed. With no second run, it names the missing file in the same way. Pressing r and then u does save it again.
+2. **On a very short terminal, the report of a failed save hides the whole game.**
+   - Input: start with no folder of proofs, and then make an ordinary file named completed-proofs. Win "A first box" (o, a, ↓, →, ↓, →), press Enter, and make the terminal 20 columns by 5 rows.
+   - Right answer: the cursor's line is in view, as NOTES.md says of a short terminal. With no failed save it is, even with one row.
+   - What it did: "Not saved: …" filled all five rows. The keys still worked unseen, so a opened a box with no change on the screen. The cursor's line is also lost at 30 by 4 and 40 by 2.
+
+### For the owner to decide
+1. **The advice leads away from a line that should be assumed, unless it's a single letter.** Open "Contraposition" and press o. The cursor is on ¬Q, and the right key is a. The student is told "One way to get it is from a box that assumes Q and ends with ⊥", and both Q and ⊥ are there to try it with. But ¬Q doesn't follow from the premise. Only a letter is told that it may "be an assumption". Should every statement be?
+2. **The rules page is hard to use on a small terminal.** At 20 columns each rule's description is two characters wide, as in "Fr", "om", "a", "bo", "x". The page scrolls, but not with j and k, and its list of keys names no key that scrolls it.
