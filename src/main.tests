@@ -1,6 +1,7 @@
 // These tests run the real main on a fake terminal. Time is simulated, so waiting takes no time.
 import sockets { FakeSignals }
 import system { FakeDisk, FakeEnv, FakeLog, FakeStdin, FakeStdout }
+import tasks
 import unix { FakeStderr, FakeTerminal }
 import ./book
 import ./samples { book_titled, week1, with_line }
@@ -150,6 +151,22 @@ test "a proof that can't be saved is printed after Ctrl-C or a signal too" {
   Stdin.after(1s, first_puzzle_keys)
   if each(true, false) { Stdin.after(2s, "\x03") } else { Signals.after(2s, each(:term, :hup)) }
   expect main() == 1 and Stdout.out.contains("Goal: Q ∧ P\n\n1   P ∧ Q   premise\n")
+}
+
+test "a proof whose file is gone is printed at the end, if coming back can't save it again" {
+  run_as_written()
+  Stdin.after(1s, "jj\roajljl\x1b")
+  Stdin.after(3s, "\rq")
+  (exit_code, _) = tasks.all(
+    () => main(),
+    () => {
+      _ = tasks.sleep(2s)
+      io.remove_tree("completed-proofs")
+      io.save("completed-proofs", "not a folder")
+    },
+  )
+
+  expect exit_code == 1 and Stdout.out.contains("A first box\nGoal: P → R\n")
 }
 
 test "a proof that wasn't saved gets a last try at the end" {

@@ -211,6 +211,46 @@ test "a proof that's still unsaved isn't given the file of an earlier one" {
   expect screen.contains("Not saved") and not screen.contains("Saved as")
 }
 
+test "coming back to a won puzzle saves it again, unless a file still holds its proof" {
+  (first, second) = ("swap-the-halves-1.txt", "swap-the-halves-2.txt")
+  var player = Player.new()
+  won = player.press("\roj j")
+  saved = io.read_text("done/{first}")
+  expect won.contains("Saved as done/{first}") and saved.contains("∧ intro 3, 2")
+  _ = player.press(escape)
+  expect player.press("\r") == won and io.list_names("done") == [first]
+
+  _ = player.press(escape)
+  io.remove("done/{first}")
+  expect player.press("\r") == won and io.list_names("done") == [first]
+  expect io.read_text("done/{first}") == saved
+
+  _ = player.press(escape)
+  io.save("done/{first}", "something else")
+  expect player.press("\r").contains("Saved as done/{second}")
+  expect io.read_text("done/{second}") == saved
+  expect io.read_text("done/{first}") == "something else"
+}
+
+test "Enter from the puzzle before saves a won puzzle again, and a failure names no file" {
+  var player = Player.new()
+  player.open("A first box")
+  won = player.press("oajljl")
+  saved = io.read_text("done/a-first-box-1.txt")
+  _ = player.press(escape)
+  io.remove("done/a-first-box-1.txt")
+  player.open("Dominoes")
+  _ = player.win()
+  expect player.press("\r") == won and won.contains("Proved! Saved as done/a-first-box-1.txt")
+  expect Fs.files.get("done/a-first-box-1.txt") == saved.bytes
+
+  _ = player.press(escape)
+  io.remove_tree("done")
+  io.save("done", "not a folder")
+  screen = player.press("\r")
+  expect screen.contains("Not saved") and not screen.contains("Saved as")
+}
+
 type Event = win(Half) | free_bytes(u8) | try_again
 
 test "whatever is won and retried, the screen says truly where that proof is" (
