@@ -37,6 +37,8 @@ pub fn App.open_selected(edit self) {
 
 // Plays on from this game, as the selected puzzle's.
 pub fn App.resume(edit self, take game: Game) {
+  claim if game.board.is_won() { Archive.add(_, game.board) called }
+
   @games[@selected] = game
   @is_playing = true
 }

@@ -251,6 +251,17 @@ test "Enter from the puzzle before saves a won puzzle again, and a failure names
   expect screen.contains("Not saved") and not screen.contains("Saved as")
 }
 
+fn Player.expect_truth_about_saving(edit self) {
+  board = @app.game().board
+  proof_text = transcript.write(board.puzzle.title, board.puzzle.goal, board.lines)
+  screen = @press("")
+  if screen.cut_text("Saved as ") is (_, some(rest)) {
+    expect Fs.files.get(rest.cut('\n').0.trim()) == proof_text.bytes
+  } else {
+    expect screen.contains("Not saved")
+  }
+}
+
 type Event = win(Half) | free_bytes(u8) | try_again
 
 test "whatever is won and retried, the screen says truly where that proof is" (
@@ -267,14 +278,52 @@ test "whatever is won and retried, the screen says truly where that proof is" (
       :try_again => _ = player.press("s")
     }
 
-    board = player.app.game().board
-    proof_text = transcript.write(board.puzzle.title, board.puzzle.goal, board.lines)
-    screen = player.press("")
-    if screen.cut_text("Saved as ") is (_, some(rest)) {
-      expect Fs.files.get(rest.cut('\n').0.trim()) == proof_text.bytes
-    } else {
-      expect screen.contains("Not saved")
+    player.expect_truth_about_saving()
+  }
+}
+
+type Tampering = remove(u8) | overwrite(u8) | swap(u8, u8) | fill_disk | free_disk
+
+fn tamper(tampering: Tampering) {
+  files = Fs.files.keys()
+  match tampering {
+    :fill_disk => Fs.free_bytes = 0
+    :free_disk => Fs.free_bytes = 1_000_000
+    _ if files.is_empty() => {}
+    :remove(choice) => io.remove(system.any_path(files[choice % files.size]))
+    :overwrite(choice) => Fs.files[files[choice % files.size]] = copy "something else".bytes
+    :swap(one, other) => {
+      (first, second) = (files[one % files.size], files[other % files.size])
+      (Fs.files[first], Fs.files[second]) = (Fs.files[second], Fs.files[first])
     }
+  }
+}
+
+// The ways from the menu to the second puzzle's finished proof, once it and the first are won.
+table Return     | keys: Str {
+  from_the_menu  | "\r"
+  from_the_first | "k\r\r"
+  by_winning     | "\ro j"
+  by_undoing     | "\rru"
+}
+
+test "whatever happens to the files, a won puzzle that's reopened says truly where its proof is" (
+  visits: List<(Tampering, Return)>,
+) {
+  var player = Player.new()
+  _ = player.press("\roj j\ro j")
+  for (tampering, way_back) in visits {
+    _ = player.press(escape)
+    tamper(tampering)
+    files_before = copy Fs.files
+    expect player.press(way_back.keys).contains("Proved!") and player.app.selected == 1
+    player.expect_truth_about_saving()
+
+    // No file is replaced, and no proof is written that a file still held.
+    expect files_before.all((name, bytes) => Fs.files.get(name) == bytes)
+    expect Fs.files.all(
+      (name, bytes) => files_before.has(name) or not files_before.values().has(bytes)
+    )
   }
 }
 
