@@ -6,7 +6,7 @@
 3. Any valid arrangement wins, whether or not it matches the original.
 4. No move or deal adds, loses or changes a statement or a premise.
 5. Every puzzle can be won with the keys, and none is dealt already won, even by o. A deal always ends.
-6. A proof that I complete is saved with its rules and line references, or I'm told that it wasn't. Saving never replaces an earlier proof, and the file that I'm told of holds the proof on the screen.
+6. A proof that I complete is saved with its rules and line references, or I'm told that it wasn't. When I win a puzzle or come back to a won one, the file that's named holds the proof on the screen, or I'm told that it wasn't saved. No file is ever replaced.
 7. If a line fails only because it relies on a line or a completed box inside a box that has ended, I'm told so.
 8. What I'm told then is true: the rule fits those references, the one that's named is out of sight, and that assumption's box ended at that line.
 9. A line is ticked only if it rests on no unproved line, and the rule that's named beside it is one that gives it.

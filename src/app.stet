@@ -39,6 +39,8 @@ pub fn App.open_selected(edit self) {
 pub fn App.resume(edit self, take game: Game) {
   claim if game.board.is_won() { Archive.add(_, game.board) called }
 
+  // The file that it was saved in may have been removed or changed since it was won.
+  if game.board.is_won() { @archive.add(game.board) }
   @games[@selected] = game
   @is_playing = true
 }

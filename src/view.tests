@@ -319,11 +319,13 @@ test "whatever happens to the files, a won puzzle that's reopened says truly whe
     expect player.press(way_back.keys).contains("Proved!") and player.app.selected == 1
     player.expect_truth_about_saving()
 
-    // No file is replaced, and no proof is written that a file still held.
+    // No file is replaced, and no proof is written that one of its puzzle's files still held.
     expect files_before.all((name, bytes) => Fs.files.get(name) == bytes)
-    expect Fs.files.all(
-      (name, bytes) => files_before.has(name) or not files_before.values().has(bytes)
-    )
+    for name, bytes in Fs.files {
+      if files_before.has(name) { continue }
+      stem = name.cut_last('-').0
+      expect not files_before.any((other, held) => other.starts_with(stem) and held == bytes)
+    }
   }
 }
 
