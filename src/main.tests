@@ -4,7 +4,7 @@ import system { FakeDisk, FakeEnv, FakeLog, FakeStdin, FakeStdout }
 import tasks
 import unix { FakeStderr, FakeTerminal }
 import ./book
-import ./samples { book_titled, week1, with_line }
+import ./samples { book_titled, week1, with_line, without_lines }
 
 with Env = FakeEnv.new(),
   Fs, Disk, FileInfo, FileControl = FakeDisk.new(),
@@ -271,4 +271,13 @@ test "a mistake in the whole file is one line that begins with its name" {
   Env.arguments = each(["--puzzles", name], ["--check", "--puzzles", name])
   expect main() == 1 and Stdout.out.is_empty() and Log.lines.is_empty()
   expect Stderr.bytes.lines() is [line] and line.starts_with("{name}: ")
+}
+
+test "the faulty sheet in README.md gets the message that's shown there, which names no key" {
+  io.save("week1.txt", without_lines(without_lines(with_line(week1, 17, "false"), 14, 14), 9, 9))
+  Env.arguments = ["--puzzles", "week1.txt", "--check"]
+  expect main() == 1
+  expect Stderr.bytes.utf8_lossy()
+    == "week1.txt:15: ¬ elim 12, 14 would give this, "
+      + "but line 14 is under the assumption RAIN, whose box ended at line 14.\n"
 }

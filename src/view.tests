@@ -683,3 +683,34 @@ test "after o in a sheet, a box that ends too soon is explained" {
   expect screen.words().list().join(" ").contains(explanation)
   expect player.press("l").contains("Proved!")
 }
+
+// Returns what's said between the proof and the list of keys, however it's wrapped.
+fn said_below(screen: Str) -> Text {
+  rows = screen.lines()
+  rule = rows.find_last_where(row => row.starts_with(" ─")) else panic("there's no rule")
+  rows[rule + 1..].join(" ").cut_text("↑↓").0.words().list().join(" ")
+}
+
+test "a line that only needs assuming is told of the key for that" {
+  var player = Player.new()
+  player.open("Contraposition")
+  expect said_below(player.press("o"))
+    == "No single rule gives this from what it can see. "
+      + "One way to get it is from a box that assumes Q and ends with ⊥. "
+      + "If it's meant as an assumption, press a."
+  expect said_below(player.press("j"))
+    == "No single rule gives this from what it can see. "
+      + "It may come out of a longer statement, or be an assumption."
+
+  waiting = player.press("j")
+  expect waiting.lines().any(row => row.contains("▸ 4  Q") and row.contains("?"))
+  expect not said_below(waiting).contains("press a")
+}
+
+test "so is one that a closed box above it would give" {
+  var player = Player.new()
+  player.open("Neither one")
+  expect said_below(player.press("oajljljj"))
+    == "⊥ elim 4 would give this, but line 4 is under the assumption P, whose box ended at line 4. "
+      + "If it's meant as an assumption, press a."
+}
