@@ -1,7 +1,11 @@
+import random
 import ./book
 import ./checker
 import ./moves
 import ./notation
+import ./solver { any_arrangement }
+
+const press_a = " If it's meant as an assumption, press a."
 
 fn explained(rows: Str, number: Int) -> Explanation {
   lines = notation.parse(rows.replace("; ", "\n"))
@@ -172,4 +176,21 @@ test "every number in an explanation follows the numbering that's given" {
   expect without_rule(notation.parse(rows), 7, at => 10 * (at + 1)).text
     == "∨ elim 10, 20–30, 50–60 would give this, "
       + "but box 50–60 is under the assumption S, whose box ended at line 70."
+}
+
+test "in any arrangement, just the ✗ lines are told that they may be assumed, once and last" (
+  choice: u8,
+  seed: u16,
+) {
+  var rng = random.new(seed)
+  lines = any_arrangement(book.puzzles[choice % book.puzzles.size], edit rng)
+  for at, line_standing in standing.of_lines(lines) {
+    said = line(lines, at, line_standing).text
+    offers = [press_a, "or be an assumption."].filter(offer => said.contains(offer))
+    if line_standing is :no_rule {
+      expect offers is [offer] and said.ends_with(offer)
+    } else {
+      expect offers.is_empty()
+    }
+  }
 }
