@@ -27,6 +27,7 @@
 - If several reasons fit a line, one that rests on proved lines is preferred, then one that cites lines to one that cites boxes, and then the fewest and nearest.
 - If several reasons would fit a line but for what's out of sight, one that cites a hidden box is shown before any that doesn't. After that, lines come before boxes, and then the fewest references. Each reference in turn is one that's in sight if possible, and then the nearest.
 - The first of that reason's references that's out of sight is named, with the assumption of the innermost box that a line is in, or of the box directly around a box. A box whose last line is in an inner box is never offered.
+- In play, the explanation of every ✗ line, misuse or not, ends "If it's meant as an assumption, press a.", unless it ends "or be an assumption." A message about a sheet's mistake never has that sentence.
 - A puzzle is won the moment that it's complete, even while a line is being carried. After that its lines stay put until it's dealt again.
 - A puzzle is unfinished if it isn't won as it stands and has something to undo, whether or not it's ticked. It's kept while the program runs, but not between runs.
 - With no unfinished puzzle, q quits at once. Otherwise it asks, on any screen, and says how many there are. y then quits, and any other key only takes the question away, except that s also tries an unsaved proof again. Ctrl-C and signals never ask, and still end the program while the question is up.

@@ -10,7 +10,7 @@ A logic puzzle for the terminal. You're dealt the statements of a short proof ab
       6  P → R            ✗ no rule
 
     → elim 2, 4 would give this, but line 4 is under the assumption P, whose box
-    ended at line 4.
+    ended at line 4. If it's meant as an assumption, press a.
 
 There are 21 puzzles, from swapping the halves of an "and" to De Morgan's laws. A tutor can set others in an exercise sheet, as shown below. The built-in ones are in src/book.txt, under the same rules, and a mistake there stops the build and names its line. If you add one, run `stet test` too, which checks that it fits the screen and that its title has only unaccented letters, spaces, hyphens and apostrophes.
 

@@ -5,6 +5,8 @@ import ./moves { is_well_nested }
 import ./scope { Line, block_end }
 import ./standing { Standing }
 
+const letter_advice = "It may come out of a longer statement, or be an assumption."
+
 // `is_misuse` marks the mistake that this game is about: relying on a box's insides after its end.
 pub data Explanation { text: Text, is_misuse: Bool = false }
 
@@ -21,8 +23,17 @@ pub fn line(lines: [Line], at: Size, standing: Standing) -> Explanation {
     :waiting(reason, gap) => Explanation {
       text: "This follows by {reason}, but line {gap + 1} isn't proved yet. {reason.rule.pattern}",
     }
-    :no_rule => without_rule(lines, at, position => position + 1)
+    :no_rule => suggest_assuming(without_rule(lines, at, position => position + 1))
   }
+}
+
+// The game can't know which lines are meant as assumptions, so any line with no rule may be one.
+fn suggest_assuming(take explanation: Explanation) -> Explanation {
+  if not explanation.text.ends_with(letter_advice) {
+    explanation.text.add(" If it's meant as an assumption, press a.")
+  }
+
+  explanation
 }
 
 fn assumption(lines: [Line], at: Size) -> Text {
@@ -64,7 +75,7 @@ fn describe(lines: [Line], mistake: Misuse, number_of: fn(Size) -> Int) -> Text 
 // Names the rule that builds a statement of this shape. It may come from an elim rule instead.
 fn advice(wanted: Formula) -> Text {
   match wanted {
-    :letter(_) => "It may come out of a longer statement, or be an assumption."
+    :letter(_) => letter_advice
     :contradiction => "One way to get it is from a statement and its denial."
     :negation(inner) => "One way to get it is from a box that assumes {inner} and ends with ⊥."
     :both(left, right) => "One way to get it is from both {left} and {right}."

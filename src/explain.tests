@@ -24,7 +24,8 @@ test "a line that rests on a gap names it" {
 
 test "using an assumption after its box is named as the mistake" {
   expect explained("given P → Q; | assume P; Q", 3) == Explanation {
-    text: "→ elim 1, 2 would give this, but line 2 is the assumption P, whose box ended at line 2.",
+    text: "→ elim 1, 2 would give this, but line 2 is the assumption P, whose box ended at line 2."
+      + press_a,
     is_misuse: true,
   }
 }
@@ -32,9 +33,10 @@ test "using an assumption after its box is named as the mistake" {
 test "a hidden line is traced to its own box" {
   expect explained("| assume P; | | assume Q; | R ∧ S; | T; | assume U; | R", 6).text
     == "∧ elim 3 would give this, but line 3 is under the assumption P, whose box ended at line 4."
+      + press_a
 }
 
-fn misuse_saying(text: Str) -> Explanation { Explanation { text, is_misuse: true } }
+fn misuse_saying(text: Str) -> Explanation { Explanation { text: text + press_a, is_misuse: true } }
 
 test "using a box after the box around it has ended is named as the mistake" {
   expect explained("given (P ∧ Q) → R; | assume P; | | assume Q; | | P ∧ Q; | | R; Q → R", 6)
@@ -82,7 +84,8 @@ test "a hidden box is traced to the box directly around it" {
 test "a box that ends inside another box is never offered" {
   expect explained(three_deep, 8) == Explanation {
     text: "No single rule gives this from what it can see. "
-      + "One way to get it is from a box that assumes P → Q and ends with P → R.",
+      + "One way to get it is from a box that assumes P → Q and ends with P → R."
+      + press_a,
   }
 
   expect not explained("| assume P; | | assume Q; | | | assume R; | | | S; Q → S", 5).is_misuse
@@ -100,6 +103,7 @@ test "one hidden case is enough to come first, and it's named though it isn't ci
   expect explained(rows, 8).text
     == "∨ elim 1, 2–3, 5–6 would give this, "
       + "but box 5–6 is under the assumption S, whose box ended at line 7."
+      + press_a
 }
 
 test "hidden cases come before cases that are both in sight" {
@@ -124,6 +128,7 @@ test "a hidden box is found from inside a later box, which isn't offered itself"
   expect explained("| assume S; | | assume P; | | Q; | assume T; | | assume U; | | P → Q", 6).text
     == "→ intro 2–3 would give this, "
       + "but box 2–3 is under the assumption S, whose box ended at line 3."
+      + press_a
   expect not explained("| assume S; | | assume P; | | P → Q; | | Q", 3).is_misuse
 }
 
@@ -148,17 +153,18 @@ test "each line of the book that needs a box is told so when it leaves the box a
 test "a line that nothing gives is offered a way to get it" {
   expect explained("given R; P → Q", 2) == Explanation {
     text: "No single rule gives this from what it can see. "
-      + "One way to get it is from a box that assumes P and ends with Q.",
+      + "One way to get it is from a box that assumes P and ends with Q."
+      + press_a,
   }
 }
 
 test "the way that's offered suits the statement" {
   (statement, way) = each(
     ("P", "It may come out of a longer statement, or be an assumption."),
-    ("⊥", "One way to get it is from a statement and its denial."),
-    ("¬P", "One way to get it is from a box that assumes P and ends with ⊥."),
-    ("P ∧ Q", "One way to get it is from both P and Q."),
-    ("P ∨ Q", "One way to get it is from either P or Q."),
+    ("⊥", "One way to get it is from a statement and its denial.{press_a}"),
+    ("¬P", "One way to get it is from a box that assumes P and ends with ⊥.{press_a}"),
+    ("P ∧ Q", "One way to get it is from both P and Q.{press_a}"),
+    ("P ∨ Q", "One way to get it is from either P or Q.{press_a}"),
   )
   expect explained(statement, 1).text == "No single rule gives this from what it can see. {way}"
 }

@@ -137,7 +137,7 @@ test "a line that has left an outer box is told so in red, and wins once it's ba
     "✗ no rule",
     "✗ no rule",
     "→ intro 3–5 would give this, but box 3–5 is under the assumption P, whose box",
-    "ended at line 5.",
+    "ended at line 5. If it's meant as an assumption, press a.",
   ]
   expect after_keys(game, "k\x1b[C").text().contains("Proved!")
 }
