@@ -714,3 +714,18 @@ test "so is one that a closed box above it would give" {
     == "⊥ elim 4 would give this, but line 4 is under the assumption P, whose box ended at line 4. "
       + "If it's meant as an assumption, press a."
 }
+
+test "on a narrow terminal, an explanation takes the empty rows, and the proof stays put" {
+  var player = Player.new()
+  player.session.resize((20, 40))
+  player.open("A first box")
+  expect said_below(player.press("oajlj"))
+    == "→ elim 2, 4 would give this, but line 4 is under the assumption P, "
+      + "whose box ended at line 4. If it's meant as an assumption, press a."
+
+  for key in "kkkkjjjjj".chars {
+    screen = player.press("{key}")
+    expect screen.lines()[7..13].map(row => row.char_list()[3]) == "123456".char_list()
+    expect screen.trim_end().ends_with("q quit")
+  }
+}
