@@ -1,9 +1,10 @@
+import random
 import system { FakeDisk }
 import extra/tui { Frame }
 import ./layout
 import ./moves
 import ./notation
-import ./solver { arranged, dealt, puzzle_named, winning_keys }
+import ./solver { any_arrangement, arranged, dealt, puzzle_named, winning_keys }
 import ./book
 
 with Fs, Disk, FileInfo, FileControl = FakeDisk.new()
@@ -191,4 +192,60 @@ test "however small the terminal, the cursor's line is on it" (
   marker = if game.is_holding { "↕" } else { "▸" }
   number = layout.number(game.board.lines, game.cursor)
   expect after_keys(game, "", (columns, rows)).text().contains("{marker} {number} ")
+}
+
+// Nothing is said below the proof while the question about quitting is up.
+fn rows_drawn(app: App, size: (Int, Int), is_silent: Bool = false) -> List<Text> {
+  var session = ui.Session.new(size)
+  screen = session.render((edit provider) => with ui.View = edit provider {
+    draw(app.game(), app.archive, is_asking_to_quit: is_silent)
+  })
+
+  screen.text().lines().map(row => "{row}")
+}
+
+// Returns the rows of the rule below the proof, and of the first keys.
+fn status_bounds(rows: [Text]) -> (Size, Size) {
+  rule = rows.find_last_where(row => row.starts_with("─")) else panic("there's no rule")
+  keys = rows.find_last_where(row => row.starts_with("↑↓ c") or row.starts_with("enter next"))
+  (rule, keys else rows.size)
+}
+
+fn said_without_spaces(rows: [Text]) -> Text {
+  (rule, keys) = status_bounds(rows)
+  rows[rule + 1..keys].join("").replace(" ", "")
+}
+
+// With fewer rows, the proof fills the screen.
+type RowsWithStatus = Int where 3 <= it <= 50
+
+test "whatever is said below the proof is whole or has every empty row, and takes no other" (
+  choice: u8,
+  seed: u16,
+  is_won: Bool,
+  command: Command,
+  columns: Columns,
+  height: RowsWithStatus,
+) {
+  puzzle = book.puzzles[choice % book.puzzles.size]
+  var rng = random.new(seed), app = App.new(0, book.puzzles, Archive.open("done"))
+  var game =
+    arranged(puzzle, if is_won { puzzle.original } else { any_arrangement(puzzle, edit rng) })
+  for _ in 0..rng.below(puzzle.original.size) { game.play(:move(:up)) }
+  game.play(command)  // This may be refused.
+  app.resume(game)
+
+  whole = said_without_spaces(rows_drawn(app, (250, 30)))
+  for size in [(20, height), (columns, height)] {
+    (rows, silent) = (rows_drawn(app, size), rows_drawn(app, size, is_silent: true))
+    (rule, keys) = status_bounds(rows)
+    (usual_rule, _) = status_bounds(silent)
+    expect said_without_spaces(rows) == whole
+      or (rows[keys - 1].ends_with("…") and not rows[rule - 1].is_blank())
+
+    expect keys - rule >= min(4, height / 3)
+    expect rows[..rule] == silent[..rule] and rows[keys..] == silent[keys..]
+    expect silent[rule..usual_rule].all(row => row.is_blank())
+    expect rule == usual_rule or not rows[keys - 1].is_blank()
+  }
 }
