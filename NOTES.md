@@ -16,6 +16,7 @@
 13. `--check` accepts exactly the sheets that play, and writes no file. No sheet crashes or hangs the program.
 14. A win never ticks another puzzle: in its sheet, in a sheet of another name, or built in.
 15. Undoing a deal made with o brings back exactly the lines and boxes that I had.
+16. No explanation is cut while the proof leaves a row empty.
 
 ## Other rules
 - There are twelve rules, for classical logic: intro and elim for each of ∧, ∨, → and ¬, with ⊥ for a contradiction, ⊥ elim, ¬¬ elim, proof by contradiction and repeat. Shortcuts such as modus tollens don't count as a single rule.
@@ -36,6 +37,7 @@
 - A puzzle that's won is ticked in the menu for the rest of that run, even if its proof couldn't be saved.
 - A proof that can't be saved is reported on every screen, and s tries again. It doesn't hold up other proofs. If it's still unsaved at the end, it's printed, and the exit code is 1, unless a signal ended the program.
 - If the folder of proofs exists but can't be listed, the program says so and doesn't start.
+- What's said below the proof, whether an explanation, a refusal or "Proved! Saved as", has three rows, or fewer on a screen of under 12. It also takes as many of the rows that the proof leaves empty as it needs. No line of the proof is hidden or moved for those.
 - On a short terminal, the heading, the explanation and the list of keys are cut, so that the cursor's line stays in view.
 - On a narrow terminal, the statements and boxes are cut at the right, just enough for the marks that are on the screen. A statement that's cut ends with "…", which is all that shows of one whose boxes fill the row. The reason after a mark may be cut with no sign.
 - At any width, there's a space between a puzzle's title and its progress, and between the menu's heading and its count. At 80 columns the menu shows whole titles.

@@ -42,15 +42,29 @@ fn draw(game: Game, archive: Archive, is_asking_to_quit: Bool) {
   // The other parts' shares add up to less than the whole, so the proof always has some room.
   ui.with_size((_, rows) => {
     ui.column(height: :at_most(rows / 4), () => header(game, standings))
-    ui.canvas((edit frame) => board_view.draw(edit frame, game, standings))
-    ui.column(height: :fixed(min(4, rows / 3)), () => {
-      ui.separator()
+    ui.with_size((_, shared_rows) => {
+      ui.canvas((edit frame) => board_view.draw(edit frame, game, standings))
 
-      // The question may cover these rows, and would cut a statement in them short.
-      if not is_asking_to_quit { status(game, standings, archive) }
+      // Beyond its own share, the status takes only the rows that the proof would leave empty.
+      share = min(4, rows / 3)
+      column_between(share, max(share, shared_rows - game.board.lines.size), () => {
+        ui.separator()
+
+        // The question may cover these rows, and would cut a statement in them short.
+        if not is_asking_to_quit { status(game, standings, archive) }
+      })
     })
 
     ui.column(height: :at_most(rows / 4), () => hints(game))
+  })
+}
+
+// A column that's as tall as its children, within these bounds.
+fn column_between(min_rows: Size, max_rows: Size, children: fn()) {
+  ui.row(height: :at_most(max_rows), () => {
+    // A Length has no minimum, so an empty column holds the row open.
+    ui.column(width: :fixed(0), height: :fixed(min_rows), () => {})
+    ui.column(width: :fill, children)
   })
 }
 
