@@ -80,6 +80,21 @@ test "nothing gives way to marks if no line on the screen has one" {
   expect drawn_lines(screen_of(game, (20, 12))).values() == ["┌─ P → (Q → R)", "│ ┌─ P → Q ───"]
 }
 
+test "a reason that's cut says so, and one with no room is left out" {
+  (columns, ending) = each(
+    (39, "✓ ∨ elim 1, 2–3, 4–5"),
+    (38, "✓ ∨ elim 1, 2–3, 4…"),
+    (37, "✓ ∨ elim 1, 2–3, …"),
+    (34, "✓ ∨ elim 1, 2–…"),
+    (22, "✓ …"),
+    (21, "✓"),
+    (20, "✓"),
+  )
+  puzzle = puzzle_named("Either way")
+  drawn = drawn_lines(screen_of(arranged(puzzle, puzzle.original), (columns, 24)))
+  expect drawn[6] == " Q ∨ P       {ending}"
+}
+
 table mark_of(standing: Standing) -> Str {
   :premise or :assumption => ""
   :proved(_)              => "✓"
