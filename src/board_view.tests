@@ -102,14 +102,44 @@ table mark_of(standing: Standing) -> Str {
   :no_rule                => "✗"
 }
 
-// Reads a drawn line as a player would: the statement is what comes first among the boxes' edges.
-fn statement_in(drawn: Str) -> Text {
+fn without_edges(drawn: Str) -> Text {
   var text: Text = drawn
   for edge in "┌┐└┘│─[]".chars { text = text.replace("{edge}", " ") }
-  text.trim().cut_text("  ").0
+  text.trim()
 }
 
-fn expect_marks_and_honest_statements(game: Game, size: (Int, Int)) {
+// Reads a drawn line as a player would: the statement is what comes first among the boxes' edges.
+fn statement_in(drawn: Str) -> Text { without_edges(drawn).cut_text("  ").0 }
+
+// The reason is what follows the statement, less the mark.
+fn reason_in(drawn: Str) -> Text {
+  var text: Text = without_edges(drawn).cut_text("  ").1 else ""
+  for mark in ["✓", "?", "✗"] { text = text.replace(mark, "") }
+  text.trim()
+}
+
+fn whole_reason(standing: Standing) -> Text {
+  match standing {
+    :premise => "premise"
+    :assumption => "assumption"
+    :proved(reason) | :waiting(reason, _) => reason.text()
+    :no_rule => "no rule"
+  }
+}
+
+// `spare` is the number of columns between the line's end and the margin.
+fn expect_honest_reason(drawn: Str, standing: Standing, spare: Int) {
+  (shown, whole) = (reason_in(drawn), whole_reason(standing))
+  if shown.strip_suffix("…") is some(start) {
+    expect whole.starts_with(start) and shown.char_count() < whole.char_count() and spare == 0
+  } else if shown.is_empty() {
+    if not mark_of(standing).is_empty() { expect spare <= 1 }
+  } else {
+    expect shown == whole
+  }
+}
+
+fn expect_honest_lines(game: Game, size: (Int, Int)) {
   standings = standing.of_lines(game.board.lines)
   screen = screen_of(game, size)
   drawn = drawn_lines(screen)
@@ -125,7 +155,13 @@ fn expect_marks_and_honest_statements(game: Game, size: (Int, Int)) {
     } else {
       expect shown == whole
     }
+
+    width = " ▸ {game.board.lines.size} {line} ".char_count()
+    expect_honest_reason(line, standings[number - 1], spare: size.0 - width)
   }
+
+  // The reasons begin in one column, so there's room for all of them or for none.
+  expect Set.of(drawn.map((_, line) => reason_in(line).is_empty())).size == 1
 
   // The goal in the heading may run over several rows.
   if screen.words().list().join("").cut_text("Goal:") is (_, some(rest)) {
@@ -137,7 +173,7 @@ fn expect_marks_and_honest_statements(game: Game, size: (Int, Int)) {
 type Columns = Int where 20 <= it <= 100
 type Rows = Int where 1 <= it <= 30
 
-test "any line that's drawn shows its mark, and its whole statement or that it's cut" (
+test "a drawn line shows its mark, and its whole statement and reason or that they're cut" (
   choice: u8,
   seed: u16,
   columns: Columns,
@@ -148,7 +184,7 @@ test "any line that's drawn shows its mark, and its whole statement or that it's
   var game = arranged(puzzle, any_arrangement(puzzle, edit rng))
   for _ in 0..rng.below(puzzle.original.size) { game.play(:move(:up)) }
   if rng.chance(0.5) { game.play(:pick_up_or_drop) }
-  expect_marks_and_honest_statements(game, (columns, rows))
+  expect_honest_lines(game, (columns, rows))
 }
 
 // A drawn arrangement is seldom this deep.
@@ -164,5 +200,14 @@ test "so does a line whose boxes alone are wider than the terminal" {
   if each(true, false) { lines[lines.size - 1].role = :step }
   game = arranged(puzzle, lines)
   expect game.board.lines == lines
-  for columns in 20..=82 { expect_marks_and_honest_statements(game, (columns, 30)) }
+  for columns in 20..=82 { expect_honest_lines(game, (columns, 30)) }
+}
+
+test "so does a line of a sheet whose statements are long, at any width" {
+  (left, right) = ("A".repeat(23), "B".repeat(24))
+  goal = "{right} ∨ {left}"
+  cases = "| assume {left}\n| {goal}\n| assume {right}\n| {goal}"
+  puzzle = book.parse("Long\nA tip.\ngiven {left} ∨ {right}\n{cases}\n{goal}")[0]
+  game = each(dealt(puzzle), arranged(puzzle, puzzle.original))
+  for columns in 20..=90 { expect_honest_lines(game, (columns, 30)) }
 }
