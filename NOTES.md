@@ -10,7 +10,7 @@
 7. If a line fails only because it relies on a line or a completed box inside a box that has ended, I'm told so.
 8. What I'm told then is true: the rule fits those references, the one that's named is out of sight, and that assumption's box ended at that line.
 9. A line is ticked only if it rests on no unproved line, and the rule that's named beside it is one that gives it.
-10. From 20 columns up, every line on the screen that has a mark shows it, and no part of a statement passes for the whole.
+10. From 20 columns up, every line on the screen that has a mark shows it, and no part of a statement passes for the whole. No part of a reason does either.
 11. q never drops an unfinished puzzle unless I then press y, and going back leaves every puzzle as it was.
 12. Every puzzle in an accepted sheet has just the statements that were written.
 13. `--check` accepts exactly the sheets that play, and writes no file. No sheet crashes or hangs the program.
@@ -39,7 +39,8 @@
 - If the folder of proofs exists but can't be listed, the program says so and doesn't start.
 - What's said below the proof, whether an explanation, a refusal or "Proved! Saved as", has three rows, or fewer on a screen of under 12. It also takes as many of the rows that the proof leaves empty as it needs. No line of the proof is hidden or moved for those.
 - On a short terminal, the heading, the explanation and the list of keys are cut, so that the cursor's line stays in view.
-- On a narrow terminal, the statements and boxes are cut at the right, just enough for the marks that are on the screen. A statement that's cut ends with "…", which is all that shows of one whose boxes fill the row. The reason after a mark may be cut with no sign.
+- On a narrow terminal, the statements and boxes are cut at the right, just enough for the marks that are on the screen. A statement that's cut ends with "…", which is all that shows of one whose boxes fill the row.
+- A reason gets the room that the statements and marks leave. If only part of it shows, that part ends with "…", which is all that shows in one column. With no room it's left out. The same goes for "premise", "assumption" and "no rule".
 - At any width, there's a space between a puzzle's title and its progress, and between the menu's heading and its count. At 80 columns the menu shows whole titles.
 - A sheet is the file that `--puzzles` names. It has to be an ordinary file, or a link to one. A pipe or a device counts as unreadable, since it could keep the program waiting.
 - A comment may be indented, may be of any length, and may hold any character. Other lines are measured without the spaces around them, in Unicode code points.

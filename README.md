@@ -15,7 +15,7 @@ A logic puzzle for the terminal. You're dealt the statements of a short proof ab
 There are 21 puzzles, from swapping the halves of an "and" to De Morgan's laws. A tutor can set others in an exercise sheet, as shown below. The built-in ones are in src/book.txt, under the same rules, and a mistake there stops the build and names its line. If you add one, run `stet test` too, which checks that it fits the screen and that its title has only unaccented letters, spaces, hyphens and apostrophes.
 
 ## Running it
-It needs a terminal that shows UTF-8, and is at its best with 80 columns and 24 rows or more. Down to 20 columns every line keeps its mark, and a statement that doesn't fit ends with "…". What's said below the proof is cut only once it has taken every row that the proof leaves empty.
+It needs a terminal that shows UTF-8, and is at its best with 80 columns and 24 rows or more. Down to 20 columns every line keeps its mark, and a statement or a reason that's cut ends with "…". A reason with no room at all is left out. What's said below the proof is cut only once it has taken every row that the proof leaves empty.
 
     stet build
     tmp/main                      # saves proofs in ./completed-proofs

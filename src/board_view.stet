@@ -1,4 +1,5 @@
 // Draws the proof that's being arranged, with what justifies each line.
+import unicode
 import extra/tui { Frame, Run, Style }
 import ./game { Game }
 import ./layout
@@ -13,6 +14,7 @@ const columns_beside_statements = 34
 // The cursor's marker and the space after a line's number, and a verdict as far as its mark.
 const columns_around_number = 3
 const columns_for_mark = 3
+const columns_before_reason = columns_for_mark + 1
 
 pub fn draw(edit frame: Frame, game: Game, standings: [Standing]) {
   lines = game.board.lines
@@ -23,14 +25,15 @@ pub fn draw(edit frame: Frame, game: Game, standings: [Standing]) {
 
   for at, whole_row in layout.rows(lines, min_width) {
     row = whole_row.cut_to(max_width)
-    frame.put_row(0, at - top, [
+    var runs: List<Run> = [
       Run { text: marker(game, at), style: styles.heading },
       Run { text: "{layout.number(lines, at)} ", style: styles.muted },
       Run { text: row.left, style: styles.box },
       Run { text: row.statement, style: statement_style(game, focus, at) },
       Run { text: row.right, style: styles.box },
-      verdict(standings[at]),
-    ])
+    ]
+    runs.push(cut_verdict(verdict(standings[at]), frame.columns - tui.row_width(runs)))
+    frame.put_row(0, at - top, runs)
   }
 }
 
@@ -92,4 +95,10 @@ fn verdict(standing: Standing) -> Run {
     :waiting(reason, _) => Run { text: "  ? {reason}", style: styles.warning }
     :no_rule => Run { text: "  ✗ no rule", style: styles.bad }
   }
+}
+
+// A reason that's cut ends with "…". One with no room is left out, so that the mark isn't lost.
+fn cut_verdict(whole: Run, columns: Int) -> Run {
+  ellipsis = if columns > columns_before_reason { "…" } else { "" }
+  Run { ..whole, text: unicode.truncate(whole.text, columns, ellipsis) }
 }

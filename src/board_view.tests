@@ -66,7 +66,7 @@ test "20 columns show which lines need work" {
 test "nothing gives way while the marks fit" {
   (columns, last_line) = each(
     (46, " (P → (Q → R)) → ((P → Q) → (P → R))   ✓"),
-    (50, " (P → (Q → R)) → ((P → Q) → (P → R))   ✓ → i"),
+    (50, " (P → (Q → R)) → ((P → Q) → (P → R))   ✓ → …"),
     (60, " (P → (Q → R)) → ((P → Q) → (P → R))   ✓ → intro 1–8"),
     (80, " (P → (Q → R)) → ((P → Q) → (P → R))          ✓ → intro 1–8"),
   )
