@@ -14,8 +14,8 @@ const escape = "\x1b"
 // A Session runs the view with no terminal.
 data Player { app: App, session: ui.Session }
 
-fn Player.new(puzzles: [book.Puzzle] = book.puzzles) -> Player {
-  Player { app: App.new(0, puzzles, Archive.open("done")), session: ui.Session.new((80, 24)) }
+fn Player.new(puzzles: [book.Puzzle] = book.puzzles, folder: Path = "done") -> Player {
+  Player { app: App.new(0, puzzles, Archive.open(folder)), session: ui.Session.new((80, 24)) }
 }
 
 // Returns the text on the screen after these keys.
@@ -728,4 +728,30 @@ test "on a narrow terminal, an explanation takes the empty rows, and the proof s
     expect screen.lines()[7..13].map(row => row.char_list()[3]) == "123456".char_list()
     expect screen.trim_end().ends_with("q quit")
   }
+}
+
+// Leaves "Looking out" open, below the report that "A first box" wasn't saved.
+fn after_a_failed_save(folder: Path = "completed-proofs") -> Player {
+  var player = Player.new(folder: folder)
+  player.open("A first box")
+  io.save(folder, "not a folder")
+  _ = player.press("oajljl\ro")
+  player
+}
+
+test "on a short terminal, the report of a failed save leaves a row for the cursor's line" {
+  var player = after_a_failed_save()
+  player.session.resize(each((20, 5), (30, 4), (40, 2)))
+  rows = player.press("").lines().map(row => "{row}")
+  expect rows[0].contains("Not saved") and rows[rows.size - 1].contains("▸ 3  Q")
+  expect rows[rows.size - 2].ends_with("…")
+  expect player.press("a").contains("▸ 3 [─ Q")
+}
+
+test "the report is whole on an ordinary terminal, and is all that shows in one row" {
+  var player = after_a_failed_save()
+  report = ` Not saved: "completed-proofs": it isn't a folder. Press s to try again.`
+  expect player.press("").starts_with("{report}\n Looking out")
+  player.session.resize((80, 1))
+  expect player.press("").lines() == [report]
 }
