@@ -755,3 +755,27 @@ test "the report is whole on an ordinary terminal, and is all that shows in one 
   player.session.resize((80, 1))
   expect player.press("").lines() == [report]
 }
+
+type Columns = Int where 20 <= it <= 100
+type NameLength = Int where 1 <= it <= 200
+
+test "however long the report, it shows with the cursor's line, and is cut no more than that needs" (
+  name_length: NameLength,
+  columns: Columns,
+  is_won: Bool,
+) {
+  name = "x".repeat(name_length)
+  var player = after_a_failed_save(folder: "./{name}")
+  if is_won { _ = player.win() }
+  problem = player.app.archive.problem else panic("the save didn't fail")
+  whole = "Not saved: {problem}. Press s to try again.".replace(" ", "")
+  for height in 2..=16 {
+    player.session.resize((columns, height))
+    screen = player.press("")
+    expect screen.starts_with(" Not saved") and screen.contains("▸ {player.app.game().cursor + 1} ")
+
+    above_last_row = screen.lines()[..height - 1].join("").replace(" ", "")
+    expect above_last_row.starts_with(whole)
+      or (above_last_row.strip_suffix("…") is some(start) and whole.starts_with(start))
+  }
+}
