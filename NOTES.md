@@ -36,6 +36,7 @@
 - A different proof of a solved puzzle is saved under the first free number. A proof that one of the puzzle's files already holds isn't saved again.
 - A puzzle that's won is ticked in the menu for the rest of that run, even if its proof couldn't be saved.
 - A proof that can't be saved is reported on every screen, and s tries again. It doesn't hold up other proofs. If it's still unsaved at the end, it's printed, and the exit code is 1, unless a signal ended the program.
+- From 20 columns and two rows up, a puzzle's screen shows both "Not saved" and the cursor's line. The report is cut only as far as that needs, and then ends with "…". With one row, only the report shows.
 - If the folder of proofs exists but can't be listed, the program says so and doesn't start.
 - What's said below the proof, whether an explanation, a refusal or "Proved! Saved as", has three rows, or fewer on a screen of under 12. It also takes as many of the rows that the proof leaves empty as it needs. No line of the proof is hidden or moved for those.
 - On a short terminal, the heading, the explanation and the list of keys are cut, so that the cursor's line stays in view.

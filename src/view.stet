@@ -8,16 +8,24 @@ import ./rules_view
 import ./styles
 
 pub fn show(edit app: App) {
-  ui.column(height: :fill, padding: (1, 0), () => {
+  ui.with_size((_, rows) => ui.column(height: :fill, padding: (1, 0), () => {
     if app.archive.problem is some(problem) {
-      ui.text("Not saved: {problem}. Press s to try again.", style: styles.bad)
+      ui.column(height: :at_most(rows_for_report(app, rows)), () => {
+        ui.text("Not saved: {problem}. Press s to try again.", style: styles.bad)
+      })
+
       if ui.is_pressed(:char('s')) { app.archive.save_pending() }
     }
 
     if app.is_showing_rules { return rules_view.show(edit app) }
     if app.is_playing { play_view.show(edit app) } else { menu_view.show(edit app) }
     if ui.is_pressed(:char('?')) { app.is_showing_rules = true }
-  })
+  }))
 
   quit_view.show(edit app)
+}
+
+// A puzzle keeps a row for the cursor's line, unless that's the only row.
+fn rows_for_report(app: App, rows: Size) -> Size {
+  if app.is_playing and not app.is_showing_rules and rows > 1 { rows - 1 } else { rows }
 }
