@@ -89,7 +89,7 @@ The proofs stop short of the keys and the screen: what each key does, and what's
 - **Dealing.** A deal has no boxes, and one undo after it brings back exactly the lines, the boxes and the cursor. No deal is already won, because each is checked as it's made. Dealing in order keeps the written order, unless that would win. It's only tested that another order is then found, and that none is closer.
 - **Sheets.** A sheet that's accepted has 1 to 99 puzzles, and no two of them save under the same name. Each puzzle is checked, as it's read, to have an arrangement that wins and an order to deal that doesn't. `--check` exits with 0 exactly when the sheet would be accepted for play, and never takes over the terminal, makes a folder or writes a file. It's only tested that a good sheet is accepted, that its statements are the ones that were written, that the other limits hold, which mistake is reported and where, and that a win ticks no other puzzle.
 - **Moving.** No deal, move or undo adds, loses or changes a statement or a premise, or swaps one puzzle for another. Every box begins with an assumption, and no move or undo disturbs a proof that's won. It's only tested that each move does what the table above says, that the premises stay on top, and that the moves reach every arrangement, so that every puzzle can be won.
-- **Saving.** Only a proof that wins is written out, and both the move that wins and coming back to a won puzzle always try to save it. The proof then goes into a new file, is found in an old one, or is kept with a problem to report. One that's kept is tried again with each later save, until it's saved. No file is ever replaced. It's only tested that the text, the file's name and its folder are right, that no proof is saved twice, that the file survives a power cut, and that a proof that's still unsaved is printed at the end.
+- **Saving.** Only a proof that wins is written out, and the move that wins always tries to save it. So does resuming a won game, though it's only tested that the menu and Enter resume the one that you left. The proof then goes into a new file, is found in an old one, or is kept with a problem to report. One that's kept is tried again with each later save, until it's saved. No file is ever replaced. It's only tested that the text, the file's name and its folder are right, that "Saved as" names that file, that no proof is saved twice, that the file survives a power cut, and that a proof that's still unsaved is printed at the end.
 - **Quitting.** Asking to quit, as q does, ends the program at once if no puzzle is unfinished, and otherwise raises the question. Then y quits, and any other key but Ctrl-C goes back. Neither asking nor answering changes a puzzle. Ctrl-C and signals are outside this proof: they end the program without asking, even while the question is up, and unfinished puzzles are lost. It's only tested which puzzles count as unfinished, and that the answering key doesn't also reach the screen below.
 
 ## What else is only tested
