@@ -1,21 +1,11 @@
-// These tests draw the whole view, so that a size is the terminal's, margins included.
 import random
 import system { FakeDisk }
-import extra/term_ui as ui
-import ./app { App }
-import ./archive { Archive }
 import ./book
 import ./notation
+import ./player { Columns, Player, Rows }
 import ./solver { any_arrangement, arranged, dealt, puzzle_named }
-import ./view
 
 with Fs, Disk, FileInfo, FileControl = FakeDisk.new()
-
-fn screen_of(game: Game, size: (Int, Int)) -> Text {
-  var app = App.new(0, book.puzzles, Archive.open("done")), session = ui.Session.new(size)
-  app.resume(game)
-  session.render((edit provider) => with ui.View = edit provider { view.show(edit app) }).text()
-}
 
 // Returns what follows the number on each line of the proof that's drawn, by that number.
 fn drawn_lines(screen: Str) -> Map<Int, Text> {
@@ -38,13 +28,13 @@ fn three_deep() -> Game {
 }
 
 test "a narrow terminal shows the marks, and that a statement is cut" {
-  drawn = drawn_lines(screen_of(three_deep(), (each(20, 40), 24)))
+  drawn = drawn_lines(Player.playing(three_deep(), (each(20, 40), 24)).press(""))
   for number in 4..=9 { expect drawn[number].ends_with("✓") }
   expect drawn[9].ends_with("…  ✓")
 }
 
 test "statements and boxes give way at the right, and the marks stay in a column" {
-  expect drawn_lines(screen_of(three_deep(), (26, 24))).values() == [
+  expect drawn_lines(Player.playing(three_deep(), (26, 24)).press("")).values() == [
     "┌─ P → (Q → R) ──",
     "│ ┌─ P → Q ──────",
     "│ │ ┌─ P ────────",
@@ -59,7 +49,8 @@ test "statements and boxes give way at the right, and the marks stay in a column
 
 test "20 columns show which lines need work" {
   lines = notation.parse("given P → Q\ngiven Q → R\n| assume P\n| Q\nR\nP → R")
-  drawn = drawn_lines(screen_of(arranged(puzzle_named("A first box"), lines), (20, 24)))
+  game = arranged(puzzle_named("A first box"), lines)
+  drawn = drawn_lines(Player.playing(game, (20, 24)).press(""))
   expect drawn[4].contains("✓") and drawn[5].contains("✗") and drawn[6].contains("✗")
 }
 
@@ -70,14 +61,15 @@ test "nothing gives way while the marks fit" {
     (60, " (P → (Q → R)) → ((P → Q) → (P → R))   ✓ → intro 1–8"),
     (80, " (P → (Q → R)) → ((P → Q) → (P → R))          ✓ → intro 1–8"),
   )
-  drawn = drawn_lines(screen_of(three_deep(), (columns, 24)))
+  drawn = drawn_lines(Player.playing(three_deep(), (columns, 24)).press(""))
   expect drawn[9] == last_line and drawn[6].contains("─┘ │ │  ✓")
 }
 
 test "nothing gives way to marks if no line on the screen has one" {
   var game = three_deep()
   for _ in 0..8 { game.play(:move(:up)) }
-  expect drawn_lines(screen_of(game, (20, 12))).values() == ["┌─ P → (Q → R)", "│ ┌─ P → Q ───"]
+  expect drawn_lines(Player.playing(game, (20, 12)).press("")).values()
+    == ["┌─ P → (Q → R)", "│ ┌─ P → Q ───"]
 }
 
 test "a reason that's cut says so, and one with no room is left out" {
@@ -91,7 +83,8 @@ test "a reason that's cut says so, and one with no room is left out" {
     (20, "✓"),
   )
   puzzle = puzzle_named("Either way")
-  drawn = drawn_lines(screen_of(arranged(puzzle, puzzle.original), (columns, 24)))
+  game = arranged(puzzle, puzzle.original)
+  drawn = drawn_lines(Player.playing(game, (columns, 24)).press(""))
   expect drawn[6] == " Q ∨ P       {ending}"
 }
 
@@ -141,7 +134,7 @@ fn expect_honest_reason(drawn: Str, standing: Standing, spare: Int) {
 
 fn expect_honest_lines(game: Game, size: (Int, Int)) {
   standings = standing.of_lines(game.board.lines)
-  screen = screen_of(game, size)
+  screen = Player.playing(game, size).press("")
   drawn = drawn_lines(screen)
   expect drawn.has(game.cursor + 1)
   for number, line in drawn {
@@ -169,9 +162,6 @@ fn expect_honest_lines(game: Game, size: (Int, Int)) {
     expect rest.starts_with(goal) or (rest.contains("…") and goal.starts_with(rest.cut_text("…").0))
   }
 }
-
-type Columns = Int where 20 <= it <= 100
-type Rows = Int where 1 <= it <= 30
 
 test "a drawn line shows its mark, and its whole statement and reason or that they're cut" (
   choice: u8,

@@ -1,20 +1,13 @@
 import random
 import system { FakeDisk }
-import extra/tui { Frame }
 import ./layout
 import ./moves
 import ./notation
-import ./solver { any_arrangement, arranged, dealt, puzzle_named, winning_keys }
+import ./player { Columns, Player, Rows, said_below, status_bounds, texts_in }
+import ./solver { any_arrangement, arranged, dealt, puzzle_named }
 import ./book
 
 with Fs, Disk, FileInfo, FileControl = FakeDisk.new()
-
-fn after_keys(game: Game, keys: Str, size: (Int, Int) = (80, 24)) -> Frame {
-  var app = App.new(0, book.puzzles, Archive.open("done")), session = ui.Session.new(size)
-  app.resume(game)
-  session.send_keys(keys)
-  session.render((edit provider) => with ui.View = edit provider { show(edit app) })
-}
 
 // The cursor is on the last line, which uses an assumption whose box has ended.
 fn leaky() -> Game {
@@ -33,20 +26,20 @@ fn leaky() -> Game {
 
 test "every puzzle is won by its keys, and fits on an ordinary terminal" {
   game = dealt(book.puzzles[each(0..book.puzzles.size)])
-  screen = after_keys(game, winning_keys(game)).text()
+  screen = Player.playing(game).win()
   expect screen.contains("Proved!")
   expect screen.count("✓") + screen.count("  assumption") + screen.count("  premise")
     == game.board.lines.size
 }
 
 test "each line shows its boxes and its reason" {
-  expect after_keys(leaky(), "", (50, 24)).text().lines().map(row => row.trim_end())[5..11] == [
-    "  1  P → Q              premise",
-    "  2  Q → R              premise",
-    "  3 ┌─ P ──────────┐    assumption",
-    "  4 └─ Q ──────────┘  ✓ → elim 1, 3",
-    "  5  P → R            ✗ no rule",
-    "▸ 6  R                ✗ no rule",
+  expect Player.playing(leaky(), (52, 24)).press("").lines().map(row => row.trim_end())[5..11] == [
+    "   1  P → Q              premise",
+    "   2  Q → R              premise",
+    "   3 ┌─ P ──────────┐    assumption",
+    "   4 └─ Q ──────────┘  ✓ → elim 1, 3",
+    "   5  P → R            ✗ no rule",
+    " ▸ 6  R                ✗ no rule",
   ]
 }
 
@@ -56,23 +49,16 @@ fn gappy() -> Game {
   arranged(puzzle_named("Dominoes"), notation.parse(rows))
 }
 
-fn texts_in(screen: Frame, has_style: fn(Style) -> Bool) -> List<Text> {
-  screen.runs()
-    .flat_map(row => row)
-    .filter(run => has_style(run.style))
-    .map(run => "{run.text.trim()}")
-}
-
 test "a line that rests on an unproved line is neither ticked nor counted as proved" {
-  screen = after_keys(gappy(), "", (50, 24))
+  screen = Player.playing(gappy(), (52, 24)).frame_after("")
   rows = screen.text().lines().map(row => row.trim_end())
   expect rows[0].ends_with("2 lines to prove")
   expect rows[8..13] == [
-    "  4  P                ✓ ∧ elim 1",
-    "  5  R                ✓ → elim 2, 4",
-    "  6  R ∧ Q            ✗ no rule",
-    "  7  S                ? → elim 3, 6",
-    "▸ 8  Q                ✓ ∧ elim 1",
+    "   4  P                ✓ ∧ elim 1",
+    "   5  R                ✓ → elim 2, 4",
+    "   6  R ∧ Q            ✗ no rule",
+    "   7  S                ? → elim 3, 6",
+    " ▸ 8  Q                ✓ ∧ elim 1",
   ]
   expect texts_in(screen, style => style.color is :green).size == 3
   expect texts_in(screen, style => style.color is :yellow) == ["? → elim 3, 6"]
@@ -80,43 +66,45 @@ test "a line that rests on an unproved line is neither ticked nor counted as pro
 }
 
 test "the lines that the cursor's line relies on are underlined, and both ends of a box" {
-  expect texts_in(after_keys(gappy(), "k"), style => style.underline) == ["(R ∧ Q) → S", "R ∧ Q"]
+  expect texts_in(Player.playing(gappy()).frame_after("k"), style => style.underline)
+    == ["(R ∧ Q) → S", "R ∧ Q"]
 
   puzzle = puzzle_named("A first box")
-  screen = after_keys(arranged(puzzle, puzzle.original), "jjjjj")
+  screen = Player.playing(arranged(puzzle, puzzle.original)).frame_after("jjjjj")
   expect texts_in(screen, style => style.underline) == ["P", "R"]
 }
 
 test "the goal stands out, in the header and on its line" {
-  expect texts_in(after_keys(gappy(), ""), style => style == styles.goal) == ["S", "S"]
+  expect texts_in(Player.playing(gappy()).frame_after(""), style => style == styles.goal)
+    == ["S", "S"]
 }
 
 test "lines that the cursor can't see are dimmed" {
-  runs = after_keys(leaky(), "").runs().flat_map(row => row)
+  runs = Player.playing(leaky()).frame_after("").runs().flat_map(row => row)
   dimmed = runs.filter(run => run.style.dim).map(run => run.text)
   expect dimmed.has(" P ") and dimmed.has(" Q ") and not dimmed.any(text => text.contains("Q → R"))
 }
 
 test "all of a box is marked while it's carried" {
-  expect after_keys(leaky(), "kkk ").text().count("↕") == 2
+  expect Player.playing(leaky()).press("kkk ").count("↕") == 2
 }
 
 test "a short terminal scrolls to the cursor" {
   game = dealt(puzzle_named("De Morgan's last law"))
-  expect after_keys(game, "j".repeat(20), (80, 14)).text().contains("▸ 13")
-  expect after_keys(game, "k".repeat(20), (80, 14)).text().contains("▸  1")
+  expect Player.playing(game, (80, 14)).press("j".repeat(20)).contains("▸ 13")
+  expect Player.playing(game, (80, 14)).press("k".repeat(20)).contains("▸  1")
 }
 
 test "a terminal as short as an editor's panel still shows the cursor's line" {
-  expect after_keys(leaky(), "", each((80, 11), (40, 12))).text().contains("▸ 6  R")
+  expect Player.playing(leaky(), each((80, 11), (40, 12))).press("").contains("▸ 6  R")
 }
 
 test "a refused move says why" {
-  expect after_keys(leaky(), "l").text().contains("No box ends just above this line.")
+  expect Player.playing(leaky()).press("l").contains("No box ends just above this line.")
 }
 
 test "the cursor's line is explained" {
-  expect after_keys(leaky(), "").text().contains("but line 3 is the assumption P")
+  expect Player.playing(leaky()).press("").contains("but line 3 is the assumption P")
 }
 
 test "a line that has left an outer box is told so in red, and wins once it's back" {
@@ -133,14 +121,14 @@ test "a line that has left an outer box is told so in red, and wins once it's ba
       """),
   )
 
-  runs = after_keys(game, "k").runs().flat_map(row => row)
+  runs = Player.playing(game).frame_after("k").runs().flat_map(row => row)
   expect runs.filter(run => run.style == styles.bad).map(run => run.text.trim()) == [
     "✗ no rule",
     "✗ no rule",
     "→ intro 3–5 would give this, but box 3–5 is under the assumption P, whose box",
     "ended at line 5. If it's meant as an assumption, press a.",
   ]
-  expect after_keys(game, "k\x1b[C").text().contains("Proved!")
+  expect Player.playing(game).press("k\x1b[C").contains("Proved!")
 }
 
 test "whichever step leaves its box, the whole of a misuse fits on an ordinary terminal" {
@@ -152,7 +140,7 @@ test "whichever step leaves its box, the whole of a misuse fits on an ordinary t
       explanation = explain.line(lines, at, standing.of_lines(lines)[at])
       if not explanation.is_misuse { continue }
 
-      screen = after_keys(arranged(puzzle, lines), "k".repeat(lines.size - 1 - at))
+      screen = Player.playing(arranged(puzzle, lines)).frame_after("k".repeat(lines.size - 1 - at))
       expect texts_in(screen, style => style.color is :red).join(" ").ends_with(explanation.text)
       misuses += 1
     }
@@ -162,7 +150,7 @@ test "whichever step leaves its box, the whole of a misuse fits on an ordinary t
 }
 
 test "assuming everything doesn't win, and the screen says why" {
-  screen = after_keys(dealt(puzzle_named("Swap the halves")), "ajaja").text()
+  screen = Player.playing(dealt(puzzle_named("Swap the halves"))).press("ajaja")
   expect screen.contains("the goal has to stand outside every box")
     and not screen.contains("Proved")
 }
@@ -175,11 +163,8 @@ test "any play can be drawn at any size" (choice: u8, commands: List<Command>, s
     expect not explain.line(game.board.lines, game.cursor, standings[game.cursor]).text.is_empty()
   }
 
-  expect after_keys(game, "", (size.0, size.1)).rows == size.1
+  expect Player.playing(game, (size.0, size.1)).frame_after("").rows == size.1
 }
-
-type Columns = Int where 20 <= it <= 100
-type Rows = Int where 1 <= it <= 30
 
 test "however small the terminal, the cursor's line is on it" (
   choice: u8,
@@ -191,29 +176,7 @@ test "however small the terminal, the cursor's line is on it" (
   for command in commands { game.play(command) }
   marker = if game.is_holding { "↕" } else { "▸" }
   number = layout.number(game.board.lines, game.cursor)
-  expect after_keys(game, "", (columns, rows)).text().contains("{marker} {number} ")
-}
-
-// Nothing is said below the proof while the question about quitting is up.
-fn rows_drawn(app: App, size: (Int, Int), is_silent: Bool = false) -> List<Text> {
-  var session = ui.Session.new(size)
-  screen = session.render((edit provider) => with ui.View = edit provider {
-    draw(app.game(), app.archive, is_asking_to_quit: is_silent)
-  })
-
-  screen.text().lines().map(row => "{row}")
-}
-
-// Returns the rows of the rule below the proof, and of the first keys.
-fn status_bounds(rows: [Text]) -> (Size, Size) {
-  rule = rows.find_last_where(row => row.starts_with("─")) else panic("there's no rule")
-  keys = rows.find_last_where(row => row.starts_with("↑↓ c") or row.starts_with("enter next"))
-  (rule, keys else rows.size)
-}
-
-fn said_without_spaces(rows: [Text]) -> Text {
-  (rule, keys) = status_bounds(rows)
-  rows[rule + 1..keys].join("").replace(" ", "")
+  expect Player.playing(game, (columns, rows)).press("").contains("{marker} {number} ")
 }
 
 // With fewer rows, the proof fills the screen.
@@ -228,19 +191,26 @@ test "whatever is said below the proof is whole or has every empty row, and take
   height: RowsWithStatus,
 ) {
   puzzle = book.puzzles[choice % book.puzzles.size]
-  var rng = random.new(seed), app = App.new(0, book.puzzles, Archive.open("done"))
+  var rng = random.new(seed)
   var game =
     arranged(puzzle, if is_won { puzzle.original } else { any_arrangement(puzzle, edit rng) })
   for _ in 0..rng.below(puzzle.original.size) { game.play(:move(:up)) }
   game.play(command)  // This may be refused.
-  app.resume(game)
 
-  whole = said_without_spaces(rows_drawn(app, (250, 30)))
-  for size in [(20, height), (columns, height)] {
-    (rows, silent) = (rows_drawn(app, size), rows_drawn(app, size, is_silent: true))
-    (rule, keys) = status_bounds(rows)
-    (usual_rule, _) = status_bounds(silent)
-    expect said_without_spaces(rows) == whole
+  // Spaces are left out, since a word that's longer than a row is broken.
+  whole = said_below(Player.playing(game, (250, 30)).press("")).replace(" ", "")
+  for size in [(20, height), (22, height), (columns, height)] {
+    var player = Player.playing(game, size)
+    screen = player.press("")
+
+    // Nothing is said below the proof while the question about quitting is up.
+    player.app.is_asking_to_quit = true
+    silent_screen = player.frame_after("", with_question: false).text()
+
+    (rows, silent) = (screen.lines(), silent_screen.lines())
+    (rule, keys) = status_bounds(screen)
+    (usual_rule, _) = status_bounds(silent_screen)
+    expect said_below(screen).replace(" ", "") == whole
       or (rows[keys - 1].ends_with("…") and not rows[rule - 1].is_blank())
 
     expect keys - rule >= min(4, height / 3)

@@ -8,6 +8,12 @@ import ./rules_view
 import ./styles
 
 pub fn show(edit app: App) {
+  show_screen(edit app)
+  quit_view.show(edit app)
+}
+
+// Shows all but the question about quitting, which lies over it.
+pub fn show_screen(edit app: App) {
   ui.with_size((_, rows) => ui.column(height: :fill, padding: (1, 0), () => {
     if app.archive.problem is some(problem) {
       ui.column(height: :at_most(rows_for_report(app, rows)), () => {
@@ -21,8 +27,6 @@ pub fn show(edit app: App) {
     if app.is_playing { play_view.show(edit app) } else { menu_view.show(edit app) }
     if ui.is_pressed(:char('?')) { app.is_showing_rules = true }
   }))
-
-  quit_view.show(edit app)
 }
 
 // A puzzle keeps a row for the cursor's line, unless that's the only row.

@@ -1,30 +1,13 @@
 import io
 import system { FakeDisk }
-import ./archive { Archive }
 import ./book
 import ./game { Game }
+import ./player { Columns, Player, asks_about, escape, said_below, unwrapped }
 import ./samples { book_titled, long_sheet, long_title, week1, with_line }
 import ./solver
 import ./transcript
 
 with Fs, Disk, FileInfo, FileControl = FakeDisk.new()
-
-const escape = "\x1b"
-
-// A Session runs the view with no terminal.
-data Player { app: App, session: ui.Session }
-
-fn Player.new(puzzles: [book.Puzzle] = book.puzzles, folder: Path = "done") -> Player {
-  Player { app: App.new(0, puzzles, Archive.open(folder)), session: ui.Session.new((80, 24)) }
-}
-
-// Returns the text on the screen after these keys.
-fn Player.press(edit self, keys: Str) -> Text {
-  @session.send_keys(keys)
-  @session.render((edit provider) => with ui.View = edit provider { show(edit @app) }).text()
-}
-
-fn Player.win(edit self) -> Text { @press(solver.winning_keys(@app.game())) }
 
 // The first puzzle has two proofs, which differ in the half that they take out first.
 table Half | statement: Str {
@@ -335,18 +318,6 @@ test "q quits from every screen" {
   expect player.session.has_quit()
 }
 
-// True if the whole question can be read, however it's wrapped.
-fn asks_about(screen: Str, puzzles: Str) -> Bool {
-  question = "Quit and lose {puzzles}? Press y to quit, or any other key to go back."
-  screen.words().list().join(" ").contains(question)
-}
-
-// Opens this puzzle from the menu.
-fn Player.open(edit self, title: Str) {
-  index = book.puzzles.find(solver.puzzle_named(title)) else panic("it's in the book")
-  _ = @press("{"k".repeat(@app.selected)}{"j".repeat(index)}\r")
-}
-
 test "at any width, there's a space between the title and the progress" {
   var player = Player.new()
   player.open("De Morgan's last law")
@@ -591,7 +562,7 @@ test "o deals the statements in order, so that boxes alone win" {
   var player = Player.new()
   player.open("A first box")
   dealt = player.press("o")
-  rows = dealt.lines().map(row => row.words().list().join(" "))
+  rows = dealt.lines().map(row => unwrapped(row))
   expect rows[0].ends_with("4 lines to prove")
   expect rows[4..10] == [
     "1 P → Q premise",
@@ -680,15 +651,8 @@ test "after o in a sheet, a box that ends too soon is explained" {
   explanation = "¬ elim 2, 4 would give this, "
     + "but line 4 is under the assumption RAIN, whose box ended at line 4."
   expect player.statements() == "RAIN → WET; ¬WET; RAIN; WET; ⊥; ¬RAIN"
-  expect screen.words().list().join(" ").contains(explanation)
+  expect unwrapped(screen).contains(explanation)
   expect player.press("l").contains("Proved!")
-}
-
-// Returns what's said between the proof and the list of keys, however it's wrapped.
-fn said_below(screen: Str) -> Text {
-  rows = screen.lines()
-  rule = rows.find_last_where(row => row.starts_with(" ─")) else panic("there's no rule")
-  rows[rule + 1..].join(" ").cut_text("↑↓").0.words().list().join(" ")
 }
 
 test "a line that only needs assuming is told of the key for that" {
@@ -756,7 +720,6 @@ test "the report is whole on an ordinary terminal, and is all that shows in one 
   expect player.press("").lines() == [report]
 }
 
-type Columns = Int where 20 <= it <= 100
 type NameLength = Int where 1 <= it <= 200
 
 test "however long the report, it shows with the cursor's line, and is cut no more than that needs" (
