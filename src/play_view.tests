@@ -4,25 +4,10 @@ import ./layout
 import ./moves
 import ./notation
 import ./player { Columns, Player, Rows, said_below, status_bounds, texts_in }
-import ./solver { any_arrangement, arranged, dealt, puzzle_named }
+import ./solver { any_arrangement, arranged, dealt, leaky, puzzle_named }
 import ./book
 
 with Fs, Disk, FileInfo, FileControl = FakeDisk.new()
-
-// The cursor is on the last line, which uses an assumption whose box has ended.
-fn leaky() -> Game {
-  arranged(
-    puzzle_named("A first box"),
-    notation.parse("""
-      given P → Q
-      given Q → R
-      | assume P
-      | Q
-      P → R
-      R
-      """),
-  )
-}
 
 test "every puzzle is won by its keys, and fits on an ordinary terminal" {
   game = dealt(book.puzzles[each(0..book.puzzles.size)])
@@ -30,63 +15,6 @@ test "every puzzle is won by its keys, and fits on an ordinary terminal" {
   expect screen.contains("Proved!")
   expect screen.count("✓") + screen.count("  assumption") + screen.count("  premise")
     == game.board.lines.size
-}
-
-test "each line shows its boxes and its reason" {
-  expect Player.playing(leaky(), (52, 24)).press("").lines().map(row => row.trim_end())[5..11] == [
-    "   1  P → Q              premise",
-    "   2  Q → R              premise",
-    "   3 ┌─ P ──────────┐    assumption",
-    "   4 └─ Q ──────────┘  ✓ → elim 1, 3",
-    "   5  P → R            ✗ no rule",
-    " ▸ 6  R                ✗ no rule",
-  ]
-}
-
-// Line 6 comes before a line that it needs, and line 7 rests on it. The cursor is on line 8.
-fn gappy() -> Game {
-  rows = "given P ∧ Q\ngiven P → R\ngiven (R ∧ Q) → S\nP\nR\nR ∧ Q\nS\nQ"
-  arranged(puzzle_named("Dominoes"), notation.parse(rows))
-}
-
-test "a line that rests on an unproved line is neither ticked nor counted as proved" {
-  screen = Player.playing(gappy(), (52, 24)).frame_after("")
-  rows = screen.text().lines().map(row => row.trim_end())
-  expect rows[0].ends_with("2 lines to prove")
-  expect rows[8..13] == [
-    "   4  P                ✓ ∧ elim 1",
-    "   5  R                ✓ → elim 2, 4",
-    "   6  R ∧ Q            ✗ no rule",
-    "   7  S                ? → elim 3, 6",
-    " ▸ 8  Q                ✓ ∧ elim 1",
-  ]
-  expect texts_in(screen, style => style.color is :green).size == 3
-  expect texts_in(screen, style => style.color is :yellow) == ["? → elim 3, 6"]
-  expect texts_in(screen, style => style.color is :red) == ["✗ no rule"]
-}
-
-test "the lines that the cursor's line relies on are underlined, and both ends of a box" {
-  expect texts_in(Player.playing(gappy()).frame_after("k"), style => style.underline)
-    == ["(R ∧ Q) → S", "R ∧ Q"]
-
-  puzzle = puzzle_named("A first box")
-  screen = Player.playing(arranged(puzzle, puzzle.original)).frame_after("jjjjj")
-  expect texts_in(screen, style => style.underline) == ["P", "R"]
-}
-
-test "the goal stands out, in the header and on its line" {
-  expect texts_in(Player.playing(gappy()).frame_after(""), style => style == styles.goal)
-    == ["S", "S"]
-}
-
-test "lines that the cursor can't see are dimmed" {
-  runs = Player.playing(leaky()).frame_after("").runs().flat_map(row => row)
-  dimmed = runs.filter(run => run.style.dim).map(run => run.text)
-  expect dimmed.has(" P ") and dimmed.has(" Q ") and not dimmed.any(text => text.contains("Q → R"))
-}
-
-test "all of a box is marked while it's carried" {
-  expect Player.playing(leaky()).press("kkk ").count("↕") == 2
 }
 
 test "a short terminal scrolls to the cursor" {

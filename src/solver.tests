@@ -2,6 +2,7 @@
 import random
 import ./book { Puzzle }
 import ./game { Command, Game }
+import ./notation
 import ./scope { Line, Role }
 
 // Returns the commands that turn a fresh deal into `target`, or that win on the way there.
@@ -54,6 +55,21 @@ pub fn arranged(puzzle: Puzzle, target: [Line], seed: Int = 0) -> Game {
   var game = dealt(puzzle, seed)
   for command in commands_to_reach(game, target) { game.play(command) }
   game
+}
+
+// The cursor is on the last line, which uses an assumption whose box has ended.
+pub fn leaky() -> Game {
+  arranged(
+    puzzle_named("A first box"),
+    notation.parse("""
+      given P → Q
+      given Q → R
+      | assume P
+      | Q
+      P → R
+      R
+      """),
+  )
 }
 
 // Puts the statements below the premises in any order, and in any boxes.
