@@ -1,13 +1,15 @@
 import random
 import system { FakeDisk }
+import ./book
 import ./layout
 import ./moves
 import ./notation
 import ./player { Columns, Player, Rows, said_below, status_bounds, texts_in }
 import ./solver { any_arrangement, arranged, dealt, leaky, puzzle_named }
-import ./book
 
 with Fs, Disk, FileInfo, FileControl = FakeDisk.new()
+
+// --- The keys ---
 
 test "every puzzle is won by its keys, and fits on an ordinary terminal" {
   game = dealt(book.puzzles[each(0..book.puzzles.size)])
@@ -17,15 +19,51 @@ test "every puzzle is won by its keys, and fits on an ordinary terminal" {
     == game.board.lines.size
 }
 
-test "a short terminal scrolls to the cursor" {
-  game = dealt(puzzle_named("De Morgan's last law"))
-  expect Player.playing(game, (80, 14)).press("j".repeat(20)).contains("▸ 13")
-  expect Player.playing(game, (80, 14)).press("k".repeat(20)).contains("▸  1")
+test "h, j, k and l do what the arrows do" {
+  (up, down, right, left) = each(("k", "j", "l", "h"), ("\x1b[A", "\x1b[B", "\x1b[C", "\x1b[D"))
+  var player = Player.new()
+  _ = player.press("jj\ra{down}{down}{up}{right}")
+  expect player.app.game().board.lines.map(line => line.depth()) == [0, 0, 1, 1, 0, 0]
+  _ = player.press(left)
+  expect player.app.game().board.lines.map(line => line.depth()) == [0, 0, 1, 0, 0, 0]
 }
 
-test "a terminal as short as an editor's panel still shows the cursor's line" {
-  expect Player.playing(leaky(), each((80, 11), (40, 12))).press("").contains("▸ 6  R")
+test "u takes back a move, with its cursor, and puts the line down" {
+  var player = Player.new()
+  before = player.press("jj\rj")
+  expect player.press(" j") != before
+  expect player.press("u") == before
 }
+
+test "Enter doesn't leave a puzzle that isn't won" {
+  var player = Player.new()
+  before = player.press("\r")
+  expect player.press("\r") == before
+}
+
+// --- The heading and the list of keys ---
+
+test "at any width, there's a space between the title and the progress" {
+  var player = Player.new()
+  player.open("De Morgan's last law")
+  _ = player.win()
+  var headings = Map<Int, Text>()
+  for columns in reverse 1..=80 {
+    player.session.resize((columns, 24))
+    heading: Text = player.press("").cut('\n').0.trim()
+    if heading.cut_text("ever") is (title, some(_)) {
+      expect title.is_empty() or title.ends_with(" ")
+    }
+
+    headings[columns] = heading
+  }
+
+  expect headings[41] == "De Morgan's last law every line follows"
+  expect headings[40] == "De Morgan's last l… every line follows"
+  expect headings[20] == "… every line foll…"
+}
+
+// --- What's said below the proof ---
 
 test "a refused move says why" {
   expect Player.playing(leaky()).press("l").contains("No box ends just above this line.")
@@ -33,6 +71,12 @@ test "a refused move says why" {
 
 test "the cursor's line is explained" {
   expect Player.playing(leaky()).press("").contains("but line 3 is the assumption P")
+}
+
+test "assuming everything doesn't win, and the screen says why" {
+  screen = Player.playing(dealt(puzzle_named("Swap the halves"))).press("ajaja")
+  expect screen.contains("the goal has to stand outside every box")
+    and not screen.contains("Proved")
 }
 
 test "a line that has left an outer box is told so in red, and wins once it's back" {
@@ -77,10 +121,40 @@ test "whichever step leaves its box, the whole of a misuse fits on an ordinary t
   expect misuses >= 68  // The book may grow.
 }
 
-test "assuming everything doesn't win, and the screen says why" {
-  screen = Player.playing(dealt(puzzle_named("Swap the halves"))).press("ajaja")
-  expect screen.contains("the goal has to stand outside every box")
-    and not screen.contains("Proved")
+test "a line that only needs assuming is told of the key for that" {
+  var player = Player.new()
+  player.open("Contraposition")
+  expect said_below(player.press("o"))
+    == "No single rule gives this from what it can see. "
+      + "One way to get it is from a box that assumes Q and ends with ⊥. "
+      + "If it's meant as an assumption, press a."
+  expect said_below(player.press("j"))
+    == "No single rule gives this from what it can see. "
+      + "It may come out of a longer statement, or be an assumption."
+
+  waiting = player.press("j")
+  expect waiting.lines().any(row => row.contains("▸ 4  Q") and row.contains("?"))
+  expect not said_below(waiting).contains("press a")
+}
+
+test "so is one that a closed box above it would give" {
+  var player = Player.new()
+  player.open("Neither one")
+  expect said_below(player.press("oajljljj"))
+    == "⊥ elim 4 would give this, but line 4 is under the assumption P, whose box ended at line 4. "
+      + "If it's meant as an assumption, press a."
+}
+
+// --- Sharing out the rows ---
+
+test "a short terminal scrolls to the cursor" {
+  game = dealt(puzzle_named("De Morgan's last law"))
+  expect Player.playing(game, (80, 14)).press("j".repeat(20)).contains("▸ 13")
+  expect Player.playing(game, (80, 14)).press("k".repeat(20)).contains("▸  1")
+}
+
+test "a terminal as short as an editor's panel still shows the cursor's line" {
+  expect Player.playing(leaky(), each((80, 11), (40, 12))).press("").contains("▸ 6  R")
 }
 
 test "any play can be drawn at any size" (choice: u8, commands: List<Command>, size: (u8, u8)) {
@@ -105,6 +179,21 @@ test "however small the terminal, the cursor's line is on it" (
   marker = if game.is_holding { "↕" } else { "▸" }
   number = layout.number(game.board.lines, game.cursor)
   expect Player.playing(game, (columns, rows)).press("").contains("{marker} {number} ")
+}
+
+test "on a narrow terminal, an explanation takes the empty rows, and the proof stays put" {
+  var player = Player.new()
+  player.session.resize((20, 40))
+  player.open("A first box")
+  expect said_below(player.press("oajlj"))
+    == "→ elim 2, 4 would give this, but line 4 is under the assumption P, "
+      + "whose box ended at line 4. If it's meant as an assumption, press a."
+
+  for key in "kkkkjjjjj".chars {
+    screen = player.press("{key}")
+    expect screen.lines()[7..13].map(row => row.char_list()[3]) == "123456".char_list()
+    expect screen.trim_end().ends_with("q quit")
+  }
 }
 
 // With fewer rows, the proof fills the screen.
