@@ -2,7 +2,7 @@ import random
 import system { FakeDisk }
 import ./archive { Archive }
 import ./checker
-import ./samples { book_titled, long_sheet, long_title, week1, with_line, without_lines }
+import ./samples { book_titled, long_sheet, long_title, sheet_of, week1, with_line, without_lines }
 import ./solver { arranged, dealt }
 
 with Fs, Disk, FileInfo, FileControl = FakeDisk.new()
@@ -35,9 +35,6 @@ fn mistakes_in(text: Str) -> List<(Int, Flaw)> {
   _ = parse(text) catch :mistakes(found) { return found.map(one => (one.line, one.flaw)) }
   []
 }
-
-// The proof begins at line 3.
-fn sheet_of(rows: Str) -> Text { "A title\nA tip.\n{rows.replace("; ", "\n")}" }
 
 test "a sheet gives its puzzles in order, with their tips as written" {
   [first, second] = parse(week1) else panic("it has two puzzles")

@@ -1,30 +1,28 @@
-import ./notation
-
-fn read(rows: Str) -> List<Line> { notation.parse(rows.replace("; ", "\n")) }
+import ./samples { lines_of }
 
 fn unsolved(rows: Str) -> List<Line>? {
-  lines = read(rows)
+  lines = lines_of(rows)
   unsolved_order(lines, lines[lines.size - 1].formula)
 }
 
 test "a step that needs another is put first, wherever it stood" {
-  expect unsolved("given P ∧ Q; P; P ∨ R; Q") == read("given P ∧ Q; P ∨ R; P; Q")
-  expect unsolved("given P ∧ Q; Q; P; P ∨ R") == read("given P ∧ Q; P ∨ R; P; Q")
+  expect unsolved("given P ∧ Q; P; P ∨ R; Q") == lines_of("given P ∧ Q; P ∨ R; P; Q")
+  expect unsolved("given P ∧ Q; Q; P; P ∨ R") == lines_of("given P ∧ Q; P ∨ R; P; Q")
 }
 
 test "an assumption that doesn't follow is enough" {
-  expect unsolved("given P; | assume Q; P") == read("given P; Q; P")
+  expect unsolved("given P; | assume Q; P") == lines_of("given P; Q; P")
 }
 
 test "a deal that runs out of shuffles still isn't won" {
-  original = read("given P ∧ Q; P; P ∨ R")  // Half of its shuffles win.
+  original = lines_of("given P ∧ Q; P; P ∨ R")  // Half of its shuffles win.
   var rng = random.new(each(0..8))
   expect random_order(original, original[2].formula, edit rng, shuffles: each(0, 1, 100))
-    == read("given P ∧ Q; P ∨ R; P")
+    == lines_of("given P ∧ Q; P ∨ R; P")
 }
 
 test "every order that doesn't win gets dealt" {
-  original = read("given P ∧ Q; P; Q; Q ∧ P")
+  original = lines_of("given P ∧ Q; P; Q; Q ∧ P")
   var rng = random.new(0), orders = Set<Text>()
   for _ in 0..40 {
     lines = random_order(original, original[3].formula, edit rng)
@@ -35,26 +33,26 @@ test "every order that doesn't win gets dealt" {
 }
 
 fn closest(rows: Str) -> List<Line> {
-  lines = read(rows)
+  lines = lines_of(rows)
   closest_order(lines, lines[lines.size - 1].formula)
 }
 
 test "a proof that needs a box is dealt as it's written" {
-  expect closest("given P; | assume Q; | P; Q → P") == read("given P; Q; P; Q → P")
+  expect closest("given P; | assume Q; | P; Q → P") == lines_of("given P; Q; P; Q → P")
 }
 
 test "a proof that needs no box has the first line raised that then doesn't follow" {
-  expect closest("given P ∧ Q; P; Q; Q ∧ P") == read("given P ∧ Q; P; Q ∧ P; Q")
-  expect closest("given P ∧ Q; P; P ∨ R; Q; Q ∨ R") == read("given P ∧ Q; P ∨ R; P; Q; Q ∨ R")
+  expect closest("given P ∧ Q; P; Q; Q ∧ P") == lines_of("given P ∧ Q; P; Q ∧ P; Q")
+  expect closest("given P ∧ Q; P; P ∨ R; Q; Q ∨ R") == lines_of("given P ∧ Q; P ∨ R; P; Q; Q ∨ R")
 }
 
 test "a proof whose box does no work isn't dealt won" {
-  expect closest("given P ∧ Q; | assume Q; P; P ∨ R") == read("given P ∧ Q; Q; P ∨ R; P")
+  expect closest("given P ∧ Q; | assume Q; P; P ∨ R") == lines_of("given P ∧ Q; Q; P ∨ R; P")
 }
 
 test "a line is raised further if swapping any two neighbors still wins" {
-  expect closest("given P ∧ Q; P; Q; P ∨ R") == read("given P ∧ Q; P ∨ R; P; Q")
-  expect closest("given P ∧ Q; Q; P; P; P ∨ R") == read("given P ∧ Q; Q; P ∨ R; P; P")
+  expect closest("given P ∧ Q; P; Q; P ∨ R") == lines_of("given P ∧ Q; P ∨ R; P; Q")
+  expect closest("given P ∧ Q; Q; P; P; P ∨ R") == lines_of("given P ∧ Q; Q; P ∨ R; P; P")
 }
 
 // Returns every order of the numbers below `count`.
@@ -72,8 +70,8 @@ fn pairs_out_of_order(order: [Int]) -> Int {
 
 // Returns a premise and five steps that follow with no box, often with repeats and spare lines.
 fn any_flat_proof(edit rng: random.Rng) -> List<Line> {
-  steps = read("P; Q; P ∨ Q; P ∨ R; Q ∧ P; P ∧ Q; (P ∨ Q) ∧ P")
-  var lines = read("given P ∧ Q")
+  steps = lines_of("P; Q; P ∨ Q; P ∨ R; Q ∧ P; P ∧ Q; (P ∨ Q) ∧ P")
+  var lines = lines_of("given P ∧ Q")
   while lines.size < 6 {
     step = steps[rng.below(steps.size)]
     if is_complete(lines + [step], step.formula) { lines.push(step) }

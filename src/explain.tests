@@ -2,13 +2,13 @@ import random
 import ./book
 import ./checker
 import ./moves
-import ./notation
+import ./samples { lines_of }
 import ./solver { any_arrangement }
 
 const press_a = " If it's meant as an assumption, press a."
 
 fn explained(rows: Str, number: Int) -> Explanation {
-  lines = notation.parse(rows.replace("; ", "\n"))
+  lines = lines_of(rows)
   line(lines, number - 1, standing.of_lines(lines)[number - 1])
 }
 
@@ -178,8 +178,8 @@ test "an assumption says how far it reaches" {
 }
 
 test "every number in an explanation follows the numbering that's given" {
-  rows = "given P ∨ Q\n| assume P\n| R\n| assume S\n| | assume Q\n| | R\n| T\nR"
-  expect without_rule(notation.parse(rows), 7, at => 10 * (at + 1)).text
+  rows = "given P ∨ Q; | assume P; | R; | assume S; | | assume Q; | | R; | T; R"
+  expect without_rule(lines_of(rows), 7, at => 10 * (at + 1)).text
     == "∨ elim 10, 20–30, 50–60 would give this, "
       + "but box 50–60 is under the assumption S, whose box ended at line 70."
 }

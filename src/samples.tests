@@ -1,4 +1,14 @@
-// Sheets for the tests.
+// Proofs and sheets for the tests.
+import ./notation
+import ./scope { Line }
+
+// A test may write a proof on one line, with "; " between its rows.
+fn with_line_breaks(rows: Str) -> Text { rows.replace("; ", "\n") }
+
+pub fn lines_of(rows: Str) -> List<Line> { notation.parse(with_line_breaks(rows)) }
+
+// The proof begins at line 3.
+pub fn sheet_of(rows: Str) -> Text { "A title\nA tip.\n{with_line_breaks(rows)}" }
 
 pub const week1: Text = [
   "# Week 1",

@@ -1,7 +1,7 @@
 import ./book
-import ./notation
+import ./samples { lines_of }
 
-fn standings(rows: Str) -> List<Standing> { of_lines(notation.parse(rows.replace("; ", "\n"))) }
+fn standings(rows: Str) -> List<Standing> { of_lines(lines_of(rows)) }
 
 test "a line waits for the lines that it needs" {
   expect standings("⊥; P; P ∨ Q") is [:no_rule, :waiting(_, 0), :waiting(_, 1)]

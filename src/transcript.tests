@@ -1,6 +1,6 @@
 import ./book
-import ./notation
 import ./rules { Rule }
+import ./samples { lines_of }
 
 test "a proof is written with its boxes, rules and line references" {
   puzzle =
@@ -21,7 +21,7 @@ test "a proof is written with its boxes, rules and line references" {
 }
 
 test "the goal is named at the top, though it isn't the last line" {
-  lines = notation.parse("given P\nP ∨ Q\nP ∧ P")
+  lines = lines_of("given P; P ∨ Q; P ∧ P")
   expect write("A title", lines[1].formula, lines).starts_with("A title\nGoal: P ∨ Q\n")
 }
 
@@ -43,6 +43,6 @@ table sample(rule: Rule) -> (Str, Str) {
 
 test "each rule is saved under its own name" {
   (rows, reason) = sample(each(Rule.all))
-  lines = notation.parse(rows.replace("; ", "\n"))
+  lines = lines_of(rows)
   expect write("A title", lines[lines.size - 1].formula, lines).ends_with("  {reason}\n")
 }
