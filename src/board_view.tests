@@ -2,7 +2,7 @@ import random
 import system { FakeDisk }
 import ./book
 import ./notation
-import ./player { Columns, Player, Rows, texts_in }
+import ./player { Columns, Player, Rows, down, right, status_bounds, texts_in }
 import ./solver { any_arrangement, arranged, dealt, leaky, puzzle_named }
 
 with Fs, Disk, FileInfo, FileControl = FakeDisk.new()
@@ -44,6 +44,21 @@ test "each line shows its boxes and its reason" {
     "   5  P → R            ✗ no rule",
     " ▸ 6  R                ✗ no rule",
   ]
+}
+
+// Counts from 1, and leaves out the ? in the list of keys.
+fn columns_of_marks(screen: Str) -> List<Int> {
+  (rule, _) = status_bounds(screen)
+  screen.lines()[..rule]
+    .filter_map(row => row.char_list().find_where(c => c is '✓' | '?' | '✗'))
+    .map(at => at + 1)
+}
+
+test "the marks stay in their column while a box is made" {
+  (columns, marks) = each((60, 32), (80, 52), (120, 52))
+  var player = Player.playing(dealt(puzzle_named("A first box")), (columns, 24))
+  expect columns_of_marks(player.press("o")) == [marks; 4]
+  expect columns_of_marks(player.press("a{down}{right}{down}")) == [marks; 3]
 }
 
 test "a line that rests on an unproved line is neither ticked nor counted as proved" {
@@ -147,6 +162,16 @@ test "a reason that's cut says so, and one with no room is left out" {
   game = arranged(puzzle, puzzle.original)
   drawn = drawn_lines(Player.playing(game, (columns, 24)).press(""))
   expect drawn[6] == " Q ∨ P       {ending}"
+}
+
+test "so do \"premise\", \"assumption\" and \"no rule\"" {
+  (columns, endings) = each(
+    (20, ["pr…", "as…", "✓ → …", "✗ no…"]),
+    (26, ["premise", "assumpti…", "✓ → elim 1…", "✗ no rule"]),
+  )
+  var player = Player.playing(dealt(puzzle_named("A first box")), (columns, 24))
+  drawn = drawn_lines(player.press("oa{down}{right}{down}"))
+  for at, number in [1, 3, 4, 5] { expect drawn[number].ends_with(" {endings[at]}") }
 }
 
 // --- Reading the lines back, at any size ---
@@ -257,10 +282,10 @@ test "so does a line whose boxes alone are wider than the terminal" {
 }
 
 test "so does a line of a sheet whose statements are long, at any width" {
-  (left, right) = ("A".repeat(23), "B".repeat(24))
-  goal = "{right} ∨ {left}"
-  cases = "| assume {left}\n| {goal}\n| assume {right}\n| {goal}"
-  puzzle = book.parse("Long\nA tip.\ngiven {left} ∨ {right}\n{cases}\n{goal}")[0]
+  (first, second) = ("A".repeat(23), "B".repeat(24))
+  goal = "{second} ∨ {first}"
+  cases = "| assume {first}\n| {goal}\n| assume {second}\n| {goal}"
+  puzzle = book.parse("Long\nA tip.\ngiven {first} ∨ {second}\n{cases}\n{goal}")[0]
   game = each(dealt(puzzle), arranged(puzzle, puzzle.original))
   for columns in 20..=90 { expect_honest_lines(game, (columns, 30)) }
 }

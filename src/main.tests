@@ -273,11 +273,28 @@ test "a mistake in the whole file is one line that begins with its name" {
   expect Stderr.bytes.lines() is [line] and line.starts_with("{name}: ")
 }
 
+const readme_sheet: Text = without_lines(without_lines(week1, 14, 14), 9, 9)
+
 test "the faulty sheet in README.md gets the message that's shown there, which names no key" {
-  io.save("week1.txt", without_lines(without_lines(with_line(week1, 17, "false"), 14, 14), 9, 9))
+  io.save("week1.txt", with_line(readme_sheet, 15, "false"))
   Env.arguments = ["--puzzles", "week1.txt", "--check"]
   expect main() == 1
   expect Stderr.bytes.utf8_lossy()
     == "week1.txt:15: ¬ elim 12, 14 would give this, "
       + "but line 14 is under the assumption RAIN, whose box ended at line 14.\n"
+}
+
+test "a sheet passes --check, but doesn't start, if a file has its subfolder's name" {
+  run_as_written()
+  io.save("week1.txt", readme_sheet)
+  io.make_folders("completed-proofs")
+  io.save("completed-proofs/week1", "not a folder")
+  Env.arguments = ["--puzzles", "week1.txt", "--check"]
+  expect main() == 0 and Stdout.out.utf8_lossy() == "2 puzzles, no mistakes\n"
+
+  Stdout.out.clear()
+  Env.arguments = ["--puzzles", "week1.txt"]
+  expect main() == 1 and Stdout.out.is_empty()
+  expect Log.lines
+    == [`nesting: can't read the completed proofs: "completed-proofs/week1": it isn't a folder`]
 }

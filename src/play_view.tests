@@ -4,7 +4,9 @@ import ./book
 import ./layout
 import ./moves
 import ./notation
-import ./player { Columns, Player, Rows, said_below, status_bounds, texts_in }
+import ./player {
+  Columns, Player, Rows, down, left, right, said_below, status_bounds, texts_in, up,
+}
 import ./solver { any_arrangement, arranged, dealt, leaky, puzzle_named }
 
 with Fs, Disk, FileInfo, FileControl = FakeDisk.new()
@@ -20,11 +22,11 @@ test "every puzzle is won by its keys, and fits on an ordinary terminal" {
 }
 
 test "h, j, k and l do what the arrows do" {
-  (up, down, right, left) = each(("k", "j", "l", "h"), ("\x1b[A", "\x1b[B", "\x1b[C", "\x1b[D"))
+  (h, j, k, l) = each(("h", "j", "k", "l"), (left, down, up, right))
   var player = Player.new()
-  _ = player.press("jj\ra{down}{down}{up}{right}")
+  _ = player.press("jj\ra{j}{j}{k}{l}")
   expect player.app.game().board.lines.map(line => line.depth()) == [0, 0, 1, 1, 0, 0]
-  _ = player.press(left)
+  _ = player.press(h)
   expect player.app.game().board.lines.map(line => line.depth()) == [0, 0, 1, 0, 0, 0]
 }
 
@@ -63,10 +65,45 @@ test "at any width, there's a space between the title and the progress" {
   expect headings[20] == "… every line foll…"
 }
 
+test "the list of keys changes while a line is held, and after a win" {
+  var player = Player.new()
+  player.open("A first box")
+  expect player.press("o").lines().last_items(2) == [
+    " ↑↓ choose   space pick up    a assume   → into box   ← out of box",
+    " u undo   r deal again   o deal in order   ? rules   esc menu   q quit",
+  ]
+  expect player.press(" ").lines().last_items(2) == [
+    " ↑↓ carry    space put down   a assume   → into box   ← out of box",
+    " u undo   r deal again   o deal in order   ? rules   esc menu   q quit",
+  ]
+  expect player.press(" a{down}{right}{down}{right}").lines().last_items(2) == [
+    " enter next puzzle   ↑↓ read the lines",
+    " r deal again   o deal in order   ? rules   esc menu   q quit",
+  ]
+}
+
 // --- What's said below the proof ---
 
 test "a refused move says why" {
   expect Player.playing(leaky()).press("l").contains("No box ends just above this line.")
+}
+
+test "a fresh deal has nothing to undo, and a premise can't be picked up" {
+  var player = Player.new()
+  player.open("A first box")
+  expect said_below(player.press("u")) == "There's nothing to undo."
+  expect said_below(player.press("o{up}")) == "A premise is given. Every line can rely on it."
+  expect said_below(player.press(" ")) == "The premises are given, so they stay where they are."
+}
+
+test "a line that's carried is told where it can't go" {
+  var player = Player.new()
+  player.open("A first box")
+  expect said_below(player.press("o {up}")) == "It can't go any higher."
+  expect said_below(player.press(left))
+    == "There's no box for it to leave. To undo an assumption, press a."
+  screen = player.press(down.repeat(4))
+  expect said_below(screen) == "It can't go any lower." and screen.contains("↕ 6  P  ")
 }
 
 test "the cursor's line is explained" {

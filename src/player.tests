@@ -10,6 +10,10 @@ import ./solver
 import ./view
 
 pub const escape = "\x1b"
+pub const up = "\x1b[A"
+pub const down = "\x1b[B"
+pub const right = "\x1b[C"
+pub const left = "\x1b[D"
 
 // These run from the narrowest terminal that shows every mark, to 100 columns between the margins.
 pub type Columns = Int where 20 <= it <= 102

@@ -28,6 +28,19 @@ test "a puzzle is as it was left after the menu or the rules" {
   expect player.press("a") == rules and player.press(escape) == before
 }
 
+test "? goes to the rules and back, from the menu or a won puzzle, even after a failed save" {
+  var player = Player.new(folder: "completed-proofs")
+  player.open("A first box")
+  io.save("completed-proofs", "not a folder")
+  won = player.win()
+  menu = player.press(escape)
+  expect menu.starts_with(" Not saved") and menu.contains("✓  3 A first box")
+  expect menu.lines()[1].ends_with(" 1 of {book.puzzles.size} proved")
+  expect player.press("?").contains("The rules") and player.press("?") == menu
+  expect player.press("\r") == won and won.contains("Proved!")
+  expect player.press("?").contains("The rules") and player.press("?") == won
+}
+
 test "no keys break a screen" (choices: List<u8>) {
   var player = Player.new()
   _ = player.press("")

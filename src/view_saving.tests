@@ -1,7 +1,7 @@
 // What the screens say about saving a proof, and about a save that failed.
 import io
 import system { FakeDisk }
-import ./player { Columns, Player, escape }
+import ./player { Columns, Player, down, escape }
 import ./transcript
 
 with Fs, Disk, FileInfo, FileControl = FakeDisk.new()
@@ -119,6 +119,22 @@ test "coming back to a won puzzle saves it again, unless a file still holds its 
   expect player.press("\r").contains("Saved as done/{second}")
   expect io.read_text("done/{second}") == saved
   expect io.read_text("done/{first}") == "something else"
+}
+
+test "a saved proof that's annotated or renamed is left alone, and gets a fresh copy" {
+  (first, second) = ("swap-the-halves-1.txt", "swap-the-halves-2.txt")
+  var player = Player.new()
+  _ = player.press("\ro{down} {down}{escape}")
+  saved = io.read_text("done/{first}")
+  io.save("done/{first}", "{saved}My notes\n")
+  expect player.press("\r").contains("Saved as done/{second}")
+  expect io.read_text("done/{second}") == saved
+
+  _ = player.press(escape)
+  io.rename("done/{second}", "done/mine.txt")
+  expect player.press("\r").contains("Saved as done/{second}")
+  expect io.read_text("done/{second}") == saved and io.read_text("done/mine.txt") == saved
+  expect io.read_text("done/{first}") == "{saved}My notes\n"
 }
 
 test "Enter from the puzzle before saves a won puzzle again, and a failure names no file" {
