@@ -7,14 +7,24 @@ import ./scope { Line }
 import ./standing { Standing }
 import ./styles
 
-// With room to spare, the reasons stay in their column while boxes come and go.
-const roomy_width = 44
-const columns_beside_statements = 34
+// From the left, a row has a marker and a number, a statement in its boxes, a mark and a reason.
+const columns_around_number = 3  // The marker takes two, and a space follows the number.
+const columns_for_mark = 3       // The mark is in the last of them.
+const gap_before_reason = " "
 
-// The cursor's marker and the space after a line's number, and a verdict as far as its mark.
-const columns_around_number = 3
-const columns_for_mark = 3
-const columns_before_reason = columns_for_mark + 1
+// Statements are padded, so that the marks stay in their column while boxes come and go. The
+// padding leaves room for the longest number, and for the longest reason with two columns to spare.
+const columns_for_number = 2
+const columns_for_reason = "∨ elim 11, 12–13, 14–15".char_count() + 2
+
+const columns_beside_statements = columns_around_number
+  + columns_for_number
+  + columns_for_mark
+  + gap_before_reason.size
+  + columns_for_reason
+
+// That leaves the statements this much of an 80-column terminal. A wider one adds no padding.
+const roomy_width = 44
 
 pub fn draw(edit frame: Frame, game: Game, standings: [Standing]) {
   lines = game.board.lines
@@ -32,7 +42,7 @@ pub fn draw(edit frame: Frame, game: Game, standings: [Standing]) {
       Run { text: row.statement, style: statement_style(game, focus, at) },
       Run { text: row.right, style: styles.box },
     ]
-    runs.push(cut_verdict(verdict(standings[at]), frame.columns - tui.row_width(runs)))
+    runs.push(verdict(standings[at]).drawn_in(frame.columns - tui.row_width(runs)))
     frame.put_row(0, at - top, runs)
   }
 }
@@ -83,22 +93,27 @@ fn statement_style(game: Game, focus: Focus, at: Size) -> Style {
   Style { ..(if focus.cited.has(at) { styles.cited } else { usual }), dim: focus.hidden.has(at) }
 }
 
-fn verdict(standing: Standing) -> Run {
-  claim result.text.starts_with("  ✓") == (standing is :proved(_))
-  claim result.text.starts_with("  ?") == (standing is :waiting(_, _))
-  claim result.text.starts_with("  ✗") == (standing is :no_rule)
+// What's shown beside a statement. A premise or an assumption has no mark.
+data Verdict { mark: Str = "", reason: Text, style: Style }
+
+fn verdict(standing: Standing) -> Verdict {
+  claim (result.mark == "✓") == (standing is :proved(_))
+  claim (result.mark == "?") == (standing is :waiting(_, _))
+  claim (result.mark == "✗") == (standing is :no_rule)
 
   match standing {
-    :premise => Run { text: "    premise", style: styles.muted }
-    :assumption => Run { text: "    assumption", style: styles.muted }
-    :proved(reason) => Run { text: "  ✓ {reason}", style: styles.good }
-    :waiting(reason, _) => Run { text: "  ? {reason}", style: styles.warning }
-    :no_rule => Run { text: "  ✗ no rule", style: styles.bad }
+    :premise => Verdict { reason: "premise", style: styles.muted }
+    :assumption => Verdict { reason: "assumption", style: styles.muted }
+    :proved(reason) => Verdict { mark: "✓", reason: reason.text(), style: styles.good }
+    :waiting(reason, _) => Verdict { mark: "?", reason: reason.text(), style: styles.warning }
+    :no_rule => Verdict { mark: "✗", reason: "no rule", style: styles.bad }
   }
 }
 
-// A reason that's cut ends with "…". One with no room is left out, so that the mark isn't lost.
-fn cut_verdict(whole: Run, columns: Int) -> Run {
-  ellipsis = if columns > columns_before_reason { "…" } else { "" }
-  Run { ..whole, text: unicode.truncate(whole.text, columns, ellipsis) }
+// Only the reason gives way. One that's cut ends with "…", and one with no room is left out.
+fn Verdict.drawn_in(self, columns: Int) -> Run {
+  var text = @mark.pad_start(columns_for_mark)
+  text.add(gap_before_reason)
+  text.add(unicode.truncate(@reason, columns - text.char_count()))
+  Run { text, style: @style }
 }
