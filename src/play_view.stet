@@ -36,26 +36,45 @@ pub fn show(edit app: App) {
   if ui.is_pressed(:enter) and app.game().board.is_won() { app.open_next() }
 }
 
+// The rows that each part may take from the proof.
+data Shares { header: Size, status: Size, hints: Size }
+
+// A separator, and three rows of text.
+const usual_status_rows = 4
+
+// Two quarters and a third are less than the whole, so the proof always has some room.
+fn shares_of(rows: Size) -> Shares {
+  (quarter, third) = (rows / 4, rows / 3)
+  Shares { header: quarter, status: min(usual_status_rows, third), hints: quarter }
+}
+
+// Beyond its own share, the status takes only the rows that the proof would leave empty.
+fn max_status_rows(share: Size, rows_for_both: Size, proof_rows: Size) -> Size {
+  max(share, rows_for_both - proof_rows)
+}
+
 fn draw(game: Game, archive: Archive, is_asking_to_quit: Bool) {
   standings = standing.of_lines(game.board.lines)
-
-  // The other parts' shares add up to less than the whole, so the proof always has some room.
   ui.with_size((_, rows) => {
-    ui.column(height: :at_most(rows / 4), () => header(game, standings))
-    ui.with_size((_, shared_rows) => {
-      ui.canvas((edit frame) => board_view.draw(edit frame, game, standings))
-
-      // Beyond its own share, the status takes only the rows that the proof would leave empty.
-      share = min(4, rows / 3)
-      column_between(share, max(share, shared_rows - game.board.lines.size), () => {
-        ui.separator()
-
-        // The question may cover these rows, and would cut a statement in them short.
-        if not is_asking_to_quit { status(game, standings, archive) }
-      })
+    shares = shares_of(rows)
+    ui.column(height: :at_most(shares.header), () => header(game, standings))
+    proof_above_status(game, standings, shares.status, () => {
+      // The question may cover these rows, and would cut a statement in them short.
+      if not is_asking_to_quit { status(game, standings, archive) }
     })
 
-    ui.column(height: :at_most(rows / 4), () => hints(game))
+    ui.column(height: :at_most(shares.hints), () => hints(game))
+  })
+}
+
+// These two get all that the header and the hints leave, which only the layout knows.
+fn proof_above_status(game: Game, standings: [Standing], status_share: Size, draw_status: fn()) {
+  ui.with_size((_, rows) => {
+    ui.canvas((edit frame) => board_view.draw(edit frame, game, standings))
+    column_between(status_share, max_status_rows(status_share, rows, game.board.lines.size), () => {
+      ui.separator()
+      draw_status()
+    })
   })
 }
 
@@ -102,16 +121,19 @@ fn status(game: Game, standings: [Standing], archive: Archive) {
   ui.text(explanation.text, style: if explanation.is_misuse { styles.bad } else { styles.plain })
 }
 
+// These keys work whether or not the puzzle is won.
+const common_hints: List<(Str, Str)> = [
+  ("r", "deal again"),
+  ("o", "deal in order"),
+  ("?", "rules"),
+  ("esc", "menu"),
+  ("q", "quit"),
+]
+
 fn hints(game: Game) {
   if game.board.is_won() {
     styles.key_hints([("enter", "next puzzle"), ("↑↓", "read the lines")])
-    styles.key_hints([
-      ("r", "deal again"),
-      ("o", "deal in order"),
-      ("?", "rules"),
-      ("esc", "menu"),
-      ("q", "quit"),
-    ])
+    styles.key_hints(common_hints)
     return
   }
 
@@ -122,12 +144,5 @@ fn hints(game: Game) {
     ("→", "into box"),
     ("←", "out of box"),
   ])
-  styles.key_hints([
-    ("u", "undo"),
-    ("r", "deal again"),
-    ("o", "deal in order"),
-    ("?", "rules"),
-    ("esc", "menu"),
-    ("q", "quit"),
-  ])
+  styles.key_hints([("u", "undo")] + common_hints)
 }
