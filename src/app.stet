@@ -5,13 +5,15 @@ import ./book { Puzzle }
 import ./deal { Order }
 import ./game { Command, Game }
 
+pub type Screen = menu | puzzle | rules(back_to: Screen)
+
 pub type App {
   // The whole state is copied for each key, so the puzzles are shared.
   pub readonly puzzles: Frozen<List<Puzzle>>,
   // The puzzle that's chosen in the menu, or being played.
   pub readonly selected: Size = 0,
-  pub readonly is_playing: Bool = false,
-  pub is_showing_rules: Bool = false,
+  pub readonly screen: Screen = :menu,
+  // The question isn't a screen, but lies over whichever one is up.
   pub is_asking_to_quit: Bool = false,
   pub archive: Archive,
   // A puzzle stays as it was left, so that going to the menu loses nothing.
@@ -42,7 +44,7 @@ pub fn App.resume(edit self, take game: Game) {
   // The file that it was saved in may have been removed or changed since it was won.
   if game.board.is_won() { @archive.add(game.board) }
   @games[@selected] = game
-  @is_playing = true
+  @screen = :puzzle
 }
 
 // After the last puzzle, this goes back to the menu.
@@ -52,7 +54,14 @@ pub fn App.open_next(edit self) {
   @open_selected()
 }
 
-pub fn App.open_menu(edit self) { @is_playing = false }
+pub fn App.open_menu(edit self) { @screen = :menu }
+
+pub fn App.open_rules(edit self) { @screen = :rules(@screen) }
+
+pub fn App.close_rules(edit self) {
+  :rules(back_to) = @screen else panic("the rules aren't open")
+  @screen = back_to
+}
 
 pub fn App.game(self) -> read Game { @games.get(@selected) else panic("no puzzle is open") }
 

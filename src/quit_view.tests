@@ -157,7 +157,7 @@ test "whatever is pressed, work is lost only by q and then y" (strokes: List<Str
     } else {
       expect not player.session.has_quit()
       before = screen
-      if not was.is_playing or was.is_showing_rules or player.app.selected != selected { continue }
+      if was.screen is not :puzzle or player.app.selected != selected { continue }
       edit moves = moves_to_undo.get_or_insert(selected, 0)
       if stroke is :undo {
         if moves > 0 and not was.game().board.is_won() { moves -= 1 }

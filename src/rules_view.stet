@@ -29,5 +29,5 @@ pub fn show(edit app: App) {
   ui.separator()
   styles.key_hints([("esc", "back"), ("q", "quit")])
 
-  if ui.is_pressed(:escape) or ui.is_pressed(:char('?')) { app.is_showing_rules = false }
+  if ui.is_pressed(:escape) or ui.is_pressed(:char('?')) { app.close_rules() }
 }
