@@ -178,8 +178,8 @@ fn check_steps(lines: [Line], rows: [Row]) {
 
   for at, line in lines {
     if line.role is :step and checker.find_reason(lines, at) is none {
-      explanation = explain.without_rule(lines, at, position => rows[position].number)
-      fail mistake_at(rows[at], :no_rule(explanation.text))
+      explanation = explain.no_rule_in_sheet(lines, at, position => rows[position].number)
+      fail mistake_at(rows[at], :no_rule(explanation))
     }
   }
 }

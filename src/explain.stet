@@ -5,8 +5,6 @@ import ./moves { is_well_nested }
 import ./scope { Line, block_end }
 import ./standing { Standing }
 
-const letter_advice = "It may come out of a longer statement, or be an assumption."
-
 // `is_misuse` marks the mistake that this game is about: relying on a box's insides after its end.
 pub data Explanation { text: Text, is_misuse: Bool = false }
 
@@ -23,17 +21,8 @@ pub fn line(lines: [Line], at: Size, standing: Standing) -> Explanation {
     :waiting(reason, gap) => Explanation {
       text: "This follows by {reason}, but line {gap + 1} isn't proved yet. {reason.rule.pattern}",
     }
-    :no_rule => suggest_assuming(without_rule(lines, at, position => position + 1))
+    :no_rule => no_rule_in_play(lines, at)
   }
-}
-
-// The game can't know which lines are meant as assumptions, so any line with no rule may be one.
-fn suggest_assuming(take explanation: Explanation) -> Explanation {
-  if not explanation.text.ends_with(letter_advice) {
-    explanation.text.add(" If it's meant as an assumption, press a.")
-  }
-
-  explanation
 }
 
 fn assumption(lines: [Line], at: Size) -> Text {
@@ -46,17 +35,31 @@ fn assumption(lines: [Line], at: Size) -> Text {
   "{extent} As a whole, the box says that it leads to {lines[last].formula}."
 }
 
-// Explains a line that no rule gives, and calls each line by the number that `number_of` gives it.
-pub fn without_rule(lines: [Line], at: Size, number_of: fn(Size) -> Int) -> Explanation {
+// The game can't know which lines are meant as assumptions, so any line with no rule may be one.
+fn no_rule_in_play(lines: [Line], at: Size) -> Explanation {
   proved require is_well_nested(lines)
 
-  if misuse.find(lines, at) is some(mistake) {
-    return Explanation { text: describe(lines, mistake, number_of), is_misuse: true }
-  }
+  found = misuse.find(lines, at)
+  why = why_no_rule(lines, at, found, position => position + 1)
 
+  // The advice for a letter already says that it may be an assumption.
+  if found is none and lines[at].formula is :letter(_) { return Explanation { text: why } }
   Explanation {
-    text: "No single rule gives this from what it can see. {advice(lines[at].formula)}",
+    text: why + " If it's meant as an assumption, press a.",
+    is_misuse: found is not none,
   }
+}
+
+// A sheet's author is told of no key, and knows each line by the number that `number_of` gives it.
+pub fn no_rule_in_sheet(lines: [Line], at: Size, number_of: fn(Size) -> Int) -> Text {
+  proved require is_well_nested(lines)
+
+  why_no_rule(lines, at, misuse.find(lines, at), number_of)
+}
+
+fn why_no_rule(lines: [Line], at: Size, found: Misuse?, number_of: fn(Size) -> Int) -> Text {
+  if found is some(misuse) { return describe(lines, misuse, number_of) }
+  "No single rule gives this from what it can see. {advice(lines[at].formula)}"
 }
 
 fn describe(lines: [Line], mistake: Misuse, number_of: fn(Size) -> Int) -> Text {
@@ -75,7 +78,7 @@ fn describe(lines: [Line], mistake: Misuse, number_of: fn(Size) -> Int) -> Text 
 // Names the rule that builds a statement of this shape. It may come from an elim rule instead.
 fn advice(wanted: Formula) -> Text {
   match wanted {
-    :letter(_) => letter_advice
+    :letter(_) => "It may come out of a longer statement, or be an assumption."
     :contradiction => "One way to get it is from a statement and its denial."
     :negation(inner) => "One way to get it is from a box that assumes {inner} and ends with ⊥."
     :both(left, right) => "One way to get it is from both {left} and {right}."

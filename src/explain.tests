@@ -179,7 +179,7 @@ test "an assumption says how far it reaches" {
 
 test "every number in an explanation follows the numbering that's given" {
   rows = "given P ∨ Q; | assume P; | R; | assume S; | | assume Q; | | R; | T; R"
-  expect without_rule(lines_of(rows), 7, at => 10 * (at + 1)).text
+  expect no_rule_in_sheet(lines_of(rows), 7, at => 10 * (at + 1))
     == "∨ elim 10, 20–30, 50–60 would give this, "
       + "but box 50–60 is under the assumption S, whose box ended at line 70."
 }
