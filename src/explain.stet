@@ -5,7 +5,7 @@ import ./moves { is_well_nested }
 import ./scope { Line, block_end }
 import ./standing { Standing }
 
-// `is_misuse` marks the mistake that this game is about: relying on a box's insides after its end.
+// `is_misuse` marks a line that relies on a box's insides after its end.
 pub data Explanation { text: Text, is_misuse: Bool = false }
 
 pub fn line(lines: [Line], at: Size, standing: Standing) -> Explanation {
@@ -62,8 +62,8 @@ fn why_no_rule(lines: [Line], at: Size, found: Misuse?, number_of: fn(Size) -> I
   "No single rule gives this from what it can see. {advice(lines[at].formula)}"
 }
 
-fn describe(lines: [Line], mistake: Misuse, number_of: fn(Size) -> Int) -> Text {
-  Misuse { reason, hidden, ended } = mistake
+fn describe(lines: [Line], misuse: Misuse, number_of: fn(Size) -> Int) -> Text {
+  Misuse { reason, hidden, ended } = misuse
   cited = hidden.numbered(number_of)
   place = match hidden {
     :line(at) if at == ended.first => "line {cited} is"

@@ -22,7 +22,7 @@ test "a line that rests on a gap names it" {
     == "This follows by ⊥ elim 1, but line 1 isn't proved yet. From ⊥, get anything."
 }
 
-test "using an assumption after its box is named as the mistake" {
+test "using an assumption after its box is named as a misuse" {
   expect explained("given P → Q; | assume P; Q", 3) == Explanation {
     text: "→ elim 1, 2 would give this, but line 2 is the assumption P, whose box ended at line 2."
       + press_a,
@@ -38,7 +38,7 @@ test "a hidden line is traced to its own box" {
 
 fn misuse_saying(text: Str) -> Explanation { Explanation { text: text + press_a, is_misuse: true } }
 
-test "using a box after the box around it has ended is named as the mistake" {
+test "using a box after the box around it has ended is named as a misuse" {
   expect explained("given (P ∧ Q) → R; | assume P; | | assume Q; | | P ∧ Q; | | R; Q → R", 6)
     == misuse_saying(
       "→ intro 3–5 would give this, "

@@ -1,4 +1,4 @@
-// Finds the mistake that this game is about: relying on a box's insides after its end.
+// Finds the misuse that this game is about: relying on a box's insides after its end.
 import ./checker { Citation, Reason, Reference, follows, rule_for }
 import ./moves { is_well_nested }
 import ./scope { Line, Sight, Span, is_box, is_box_completed, is_box_visible, is_visible }
@@ -69,7 +69,7 @@ pub fn find(lines: [Line], at: Size) -> Misuse? {
   // If a hidden box would give the line, the reason that's named cites one.
   claim every citation: Citation {
     if would_give(lines, at, citation) and cites_hidden_box(lines, at, citation) {
-      result is some(mistake) and cites_hidden_box(lines, at, mistake.reason.citation)
+      result is some(misuse) and cites_hidden_box(lines, at, misuse.reason.citation)
     }
   }
 
