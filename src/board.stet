@@ -3,8 +3,8 @@ import random
 import ./book { Puzzle }
 import ./checker
 import ./deal { Order }
-import ./moves { Move, cards, is_well_nested }
-import ./scope { Line }
+import ./moves { Move, cards }
+import ./scope { Line, is_well_nested }
 
 pub type Board { pub readonly puzzle: Puzzle, pub readonly lines: List<Line> }
   // Nothing adds, loses or changes a statement or a premise.

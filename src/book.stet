@@ -6,9 +6,8 @@ import ./entries { Row }
 import ./explain
 import ./formula { Formula }
 import ./mistake { Flaw, Mistake }
-import ./moves { is_well_nested }
 import ./notation
-import ./scope { Line }
+import ./scope { Line, is_well_nested }
 import ./sizes {
   max_line_chars, max_proof_lines, max_puzzles, max_statement_chars, max_title_chars,
 }

@@ -1,8 +1,7 @@
 // Says in words why a line follows, or why it doesn't.
 import ./formula { Formula }
 import ./misuse { Misuse }
-import ./moves { is_well_nested }
-import ./scope { Line, block_end }
+import ./scope { Line, block_end, is_well_nested }
 import ./standing { Standing }
 
 // `is_misuse` marks a line that relies on a box's insides after its end.

@@ -1,7 +1,8 @@
 // Finds the misuse that this game is about: relying on a box's insides after its end.
 import ./checker { Citation, Reason, Reference, follows, rule_for }
-import ./moves { is_well_nested }
-import ./scope { Line, Sight, Span, is_box, is_box_completed, is_box_visible, is_visible }
+import ./scope {
+  Line, Sight, Span, is_box, is_box_completed, is_box_visible, is_visible, is_well_nested,
+}
 
 // `reason` would give the line, but it cites `hidden`, which is in the box `ended`.
 pub data Misuse { reason: Reason, hidden: Reference, ended: Span }

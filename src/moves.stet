@@ -1,6 +1,6 @@
 // The ways to rearrange a proof. A move on an assumption takes its whole box along.
 import ./formula { Formula }
-import ./scope { Line, block_end }
+import ./scope { Line, block_end, is_well_nested }
 
 pub type Move = up | down | into_box | out_of_box | toggle_assumption
 
@@ -18,13 +18,6 @@ pub data Moved { lines: List<Line>, at: Size }
 // What the player was dealt, in whatever order: each statement, and whether it's a premise.
 pub spec fn cards(lines: [Line]) -> [(Formula, Bool)] {
   lines.map(line => (line.formula, line.role is :premise))
-}
-
-// True if every box begins with an assumption.
-pub spec fn is_well_nested(lines: [Line]) -> Bool {
-  every at in 0..lines.size {
-    lines[at].level <= if at == 0 { 0 } else { lines[at - 1].depth() }
-  }
 }
 
 pub fn apply(lines: [Line], at: Size, move: Move) -> Moved {

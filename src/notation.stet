@@ -7,8 +7,7 @@
 // Each bar is a box that the line is in, and `assume` opens the innermost one.
 import scan
 import ./formula
-import ./moves { is_well_nested }
-import ./scope { Line }
+import ./scope { Line, is_well_nested }
 
 pub table Misplaced | message: Str {
   too_many_bars     | "it has more bars than there are open boxes"

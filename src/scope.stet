@@ -16,6 +16,13 @@ pub fn Line.depth(self) -> Int {
   if @role is :assumption { @level + 1 } else { @level }
 }
 
+// True if every box begins with an assumption.
+pub spec fn is_well_nested(lines: [Line]) -> Bool {
+  every at in 0..lines.size {
+    lines[at].level <= if at == 0 { 0 } else { lines[at - 1].depth() }
+  }
+}
+
 // True if line `earlier` comes before line `at`, and none of its boxes has ended on the way.
 pub spec fn is_visible(lines: [Line], at: Int, earlier: Int) -> Bool {
   0 <= earlier < at < lines.size
