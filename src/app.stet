@@ -1,9 +1,9 @@
 // The whole program's state. This module knows nothing about the terminal.
 import random
 import ./archive { Archive }
-import ./book { Puzzle }
 import ./deal { Order }
 import ./game { Command, Game }
+import ./puzzle { Puzzle }
 
 pub type Screen = menu | puzzle | rules(back_to: Screen)
 

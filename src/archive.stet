@@ -3,8 +3,8 @@
 import file_details
 import io
 import ./board { Board }
-import ./book { Puzzle }
 import ./checker
+import ./puzzle { Puzzle }
 import ./transcript
 
 pub data Finished { stem: Text, text: Text }

@@ -1,9 +1,9 @@
 // A puzzle's statements, as the player has arranged them.
 import random
-import ./book { Puzzle }
 import ./checker
 import ./deal { Order }
 import ./moves { Move, cards }
+import ./puzzle { Puzzle }
 import ./scope { Line, is_well_nested }
 
 pub type Board { pub readonly puzzle: Puzzle, pub readonly lines: List<Line> }

@@ -2,7 +2,12 @@ import random
 import system { FakeDisk }
 import ./archive { Archive }
 import ./checker
+import ./deal
+import ./entries { Row }
+import ./mistake { Flaw }
+import ./notation
 import ./samples { book_titled, long_sheet, long_title, sheet_of, week1, with_line, without_lines }
+import ./scope
 import ./solver { arranged, dealt }
 
 with Fs, Disk, FileInfo, FileControl = FakeDisk.new()

@@ -1,9 +1,9 @@
 // One puzzle as it's being played: the board, the cursor and what can be undone.
 import random
 import ./board { Board }
-import ./book { Puzzle }
 import ./deal { Order }
 import ./moves { Move }
+import ./puzzle { Puzzle }
 
 pub type Command = move(Move) | pick_up_or_drop | undo
 

@@ -1,3 +1,4 @@
+import ./book
 import ./notation
 import ./solver { any_arrangement, arranged, dealt, puzzle_named }
 

@@ -10,7 +10,8 @@ import terminal
 import extra/term_ui as ui
 import ./app { App }
 import ./archive { Archive }
-import ./book { Puzzle }
+import ./book
+import ./puzzle { Puzzle }
 import ./quit_view
 import ./sheet
 import ./view

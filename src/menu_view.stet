@@ -1,7 +1,7 @@
 // The list of puzzles.
 import extra/term_ui as ui
 import ./app { App }
-import ./book { Puzzle }
+import ./puzzle { Puzzle }
 import ./styles
 
 pub fn show(edit app: App) {

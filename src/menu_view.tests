@@ -1,5 +1,6 @@
 import io
 import system { FakeDisk }
+import ./book
 import ./player { Player, escape }
 import ./samples { book_titled, long_title }
 

@@ -4,8 +4,9 @@ import extra/term_ui as ui
 import extra/tui { Frame, Style }
 import ./app { App }
 import ./archive { Archive }
-import ./book { Puzzle }
+import ./book
 import ./game { Game }
+import ./puzzle { Puzzle }
 import ./solver
 import ./view
 

@@ -3,7 +3,8 @@ import file_details
 import io
 import printf
 import system
-import ./book { Puzzle }
+import ./book
+import ./puzzle { Puzzle }
 import ./sizes { max_file_bytes }
 
 // `folder` is where this sheet's proofs are saved.

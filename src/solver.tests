@@ -1,8 +1,9 @@
 // Plays as someone would who knows the answer.
 import random
-import ./book { Puzzle }
+import ./book
 import ./game { Command, Game }
 import ./notation
+import ./puzzle { Puzzle }
 import ./scope { Line, Role }
 
 // Returns the commands that turn a fresh deal into `target`, or that win on the way there.
