@@ -3,6 +3,7 @@ import system { FakeDisk }
 import ./book
 import ./notation
 import ./player { Columns, Player, Rows, down, right, status_bounds, texts_in }
+import ./sheet
 import ./solver { any_arrangement, arranged, dealt, leaky, puzzle_named }
 
 with Fs, Disk, FileInfo, FileControl = FakeDisk.new()
@@ -285,7 +286,7 @@ test "so does a line of a sheet whose statements are long, at any width" {
   (first, second) = ("A".repeat(23), "B".repeat(24))
   goal = "{second} ∨ {first}"
   cases = "| assume {first}\n| {goal}\n| assume {second}\n| {goal}"
-  puzzle = book.parse("Long\nA tip.\ngiven {first} ∨ {second}\n{cases}\n{goal}")[0]
+  puzzle = sheet.parse("Long\nA tip.\ngiven {first} ∨ {second}\n{cases}\n{goal}")[0]
   game = each(dealt(puzzle), arranged(puzzle, puzzle.original))
   for columns in 20..=90 { expect_honest_lines(game, (columns, 30)) }
 }

@@ -4,7 +4,7 @@ import system { FakeDisk, FakeEnv, FakeLog, FakeStdin, FakeStdout }
 import tasks
 import unix { FakeStderr, FakeTerminal }
 import ./book
-import ./samples { book_titled, week1, with_line, without_lines }
+import ./samples { book_titled, built_in_file, week1, with_line, without_lines }
 
 with Env = FakeEnv.new(),
   Fs, Disk, FileInfo, FileControl = FakeDisk.new(),
@@ -240,8 +240,6 @@ test "a sheet with mistakes doesn't start, and each faulty puzzle gets a line" {
       + "week1.txt:17: ¬ elim 13, 16 would give this, "
       + "but line 16 is under the assumption RAIN, whose box ended at line 16.\n"
 }
-
-const built_in_file: [u8] = embed "book.txt"
 
 test "--check counts the puzzles, needs no terminal and makes no folder" {
   Terminal.attached = false

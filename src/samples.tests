@@ -10,6 +10,8 @@ pub fn lines_of(rows: Str) -> List<Line> { notation.parse(with_line_breaks(rows)
 // The proof begins at line 3.
 pub fn sheet_of(rows: Str) -> Text { "A title\nA tip.\n{with_line_breaks(rows)}" }
 
+pub const built_in_file: [u8] = embed "book.txt"
+
 pub const week1: Text = [
   "# Week 1",
   "Exercise 1.1",

@@ -1,11 +1,65 @@
-// A tutor's file of puzzles.
+// A sheet of puzzles: how its text is read, and how a tutor's file is loaded.
 import file_details
 import io
 import printf
 import system
-import ./book
-import ./puzzle { Puzzle }
-import ./sizes { max_file_bytes }
+import ./entries
+import ./mistake { Mistake }
+import ./puzzle { Puzzle, parse_puzzle, stem_of }
+import ./sizes { max_file_bytes, max_puzzles }
+
+pub type Refusal =
+  | no_puzzles
+  | too_many_puzzles
+  | mistakes(List<Mistake>)  // There's one for each faulty puzzle, in order.
+
+// Returns a line for each thing that's wrong.
+pub fn Refusal.report(self, file: Str) -> Text {
+  match self {
+    :no_puzzles => "{file}: it has no puzzles"
+    :too_many_puzzles => "{file}: it has more than {max_puzzles} puzzles"
+    :mistakes(mistakes) => mistakes.map(found => "{file}:{found.line}: {found.flaw}").join("\n")
+  }
+}
+
+spec fn has_distinct_stems(puzzles: [Puzzle]) -> Bool {
+  every later in 0..puzzles.size {
+    every sooner in 0..later { puzzles[sooner].stem != puzzles[later].stem }
+  }
+}
+
+pub fn parse(text: Str) -> List<Puzzle> {
+  claim terminates
+  claim if succeeds {
+    1 <= result.size <= 99 and result.size == entries.split(text).size
+  }
+
+  claim if succeeds { has_distinct_stems(result) }
+
+  written = entries.split(text)
+  if written.is_empty() { fail Refusal.no_puzzles }
+  if written.size > max_puzzles { fail Refusal.too_many_puzzles }
+
+  var puzzles = List<Puzzle>(), mistakes = List<Mistake>()
+  for at, rows in written {
+    invariant if mistakes.is_empty() {
+      puzzles.size == at
+        and every done in 0..at { stem_of(written[done][0].text) == puzzles[done].stem }
+    }
+
+    invariant if mistakes.is_empty() { has_distinct_stems(puzzles) }
+
+    puzzle = parse_puzzle(rows, written[..at]) catch found {
+      mistakes.push(found)
+      continue
+    }
+
+    puzzles.push(puzzle)
+  }
+
+  if not mistakes.is_empty() { fail Refusal.mistakes(mistakes) }
+  puzzles
+}
 
 // `folder` is where this sheet's proofs are saved.
 pub data Sheet { puzzles: List<Puzzle>, folder: Path }
@@ -20,7 +74,7 @@ pub fn load(file: Path, typed_name: Str, all_proofs: Path) -> Sheet {
   text = bytes.utf8() else fail Refused { report: "{name}: it isn't UTF-8 text" }
   folder = subfolder(all_proofs, file)
     else fail Refused { report: "{name}: its name gives no subfolder for its proofs" }
-  puzzles = book.parse(text) catch refusal { fail Refused { report: refusal.report(name) } }
+  puzzles = parse(text) catch refusal { fail Refused { report: refusal.report(name) } }
   Sheet { puzzles, folder }
 }
 

@@ -4,6 +4,7 @@ import system { FakeDisk }
 import ./book
 import ./player { Player, asks_about, escape, unwrapped }
 import ./samples { week1 }
+import ./sheet
 
 with Fs, Disk, FileInfo, FileControl = FakeDisk.new()
 
@@ -110,7 +111,7 @@ test "o deals nothing at the question, on the page of rules or in the menu" {
 }
 
 test "after o in a sheet, a box that ends too soon is explained" {
-  var player = Player.new(book.parse(week1))
+  var player = Player.new(sheet.parse(week1))
   screen = player.press("j\roajlj")
   explanation = "¬ elim 2, 4 would give this, "
     + "but line 4 is under the assumption RAIN, whose box ended at line 4."

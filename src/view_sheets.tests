@@ -1,14 +1,14 @@
 // Playing a tutor's sheet.
 import io
 import system { FakeDisk }
-import ./book
 import ./player { Player, asks_about }
 import ./samples { long_sheet, long_title, week1, with_line }
+import ./sheet
 
 with Fs, Disk, FileInfo, FileControl = FakeDisk.new()
 
 test "a sheet is played in place of the built-in puzzles" {
-  var player = Player.new(book.parse(week1))
+  var player = Player.new(sheet.parse(week1))
   menu = player.press("")
   expect menu.contains("0 of 2 proved") and menu.contains("1 Exercise 1.1   P ∧ ¬Q ⊢ ¬Q ∧ P")
   expect menu.contains("2 Modus tollens  RAIN → WET, ¬WET ⊢ ¬RAIN")
@@ -25,12 +25,12 @@ test "a sheet is played in place of the built-in puzzles" {
 
 test "a tip shows as it's written" {
   tip = `Is ~P /\ P -> false?  Yes: # | ∨`
-  var player = Player.new(book.parse(with_line(week1, 3, tip)))
+  var player = Player.new(sheet.parse(with_line(week1, 3, tip)))
   expect player.press("\r").contains(tip)
 }
 
 test "the last of 99 long puzzles is listed whole, and is won with the cursor's line in view" {
-  var player = Player.new(book.parse(long_sheet(99)))
+  var player = Player.new(sheet.parse(long_sheet(99)))
   expect player.press("j".repeat(98)).contains("99 {long_title(99)}  P ⊢ (P ∨ Q) ∧ P")
   expect player.press("\r ").contains("↕  2  (P ∨ Q) ∧ P")  // No other order can be dealt.
   _ = player.press(" ")
