@@ -10,5 +10,5 @@ pub const puzzles: List<Puzzle> = parse_source()
 
 fn parse_source() -> List<Puzzle> {
   text = source.utf8() else panic("book.txt isn't UTF-8")
-  sheet.parse(text) catch refusal { panic("{refusal.report("book.txt")}") }
+  sheet.parse(text) catch e { panic("{e.report("book.txt")}") }
 }

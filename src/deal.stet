@@ -23,7 +23,7 @@ pub fn random_order(
     if not is_complete(lines, goal) { return lines }
   }
 
-  unsolved_order(original, goal) else panic("the book has no puzzle that's won in every order")
+  unsolved_order(original, goal) else panic("no accepted puzzle is won in every order")
 }
 
 // Keeps as close to the written order as it can. A proof that needs no box would win in that order,
@@ -44,7 +44,7 @@ pub fn closest_order(original: [Line], goal: Formula) -> List<Line> {
     }
   }
 
-  panic("the book has no puzzle that's won in every order")
+  panic("no accepted puzzle is won in every order")
 }
 
 // Returns an order that doesn't win, if there is one. A step that comes first sees only the

@@ -1,4 +1,4 @@
-// Splits the text of a book into the rows of each puzzle.
+// Splits the text of a sheet into the rows of each puzzle.
 
 // `number` counts every line of the file from 1.
 pub data Row { number: Int, text: Text }

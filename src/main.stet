@@ -97,8 +97,8 @@ fn check_or_play(options: Options) -> u8 {
 
   folder: Path = options.folder?.path() else "completed-proofs"
   file = options.puzzles else return play_and_save(book.puzzles, folder)
-  loaded = sheet.load(file.path(), file.text(), folder) catch refused {
-    io.print_error(refused.report)
+  loaded = sheet.load(file.path(), file.text(), folder) catch e {
+    io.print_error(e.report)
     return 1
   }
 

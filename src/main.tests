@@ -4,7 +4,7 @@ import system { FakeDisk, FakeEnv, FakeLog, FakeStdin, FakeStdout }
 import tasks
 import unix { FakeStderr, FakeTerminal }
 import ./book
-import ./samples { book_titled, built_in_file, week1, with_line, without_lines }
+import ./samples { built_in_file, sheet_titled, week1, with_line, without_lines }
 
 with Env = FakeEnv.new(),
   Fs, Disk, FileInfo, FileControl = FakeDisk.new(),
@@ -220,7 +220,7 @@ test "a win ticks nothing elsewhere, however alike the titles and the files' nam
   run_as_written()
   names = ["a.txt", "a.txt.txt", "completed-proofs.txt", "swap-the-halves-2.txt.txt"]
   for name in names {
-    Fs.files[name] = book_titled(["Swap the halves"]).into_bytes()
+    Fs.files[name] = sheet_titled(["Swap the halves"]).into_bytes()
   }
 
   runs = names.map(name => "--puzzles {name}") + [""]
@@ -247,7 +247,7 @@ test "--check counts the puzzles, needs no terminal and makes no folder" {
     (week1, "2 puzzles"),
     ("\u{feff}" + week1.replace("\n\n\n", "\n  \n  \n").replace("\n", "\r\n"), "2 puzzles"),
     (built_in_file.utf8_lossy(), "{book.puzzles.size} puzzles"),
-    (book_titled(["Alone"]), "1 puzzle"),
+    (sheet_titled(["Alone"]), "1 puzzle"),
   )
   io.save("week1.txt", text)
   Env.arguments = ["--puzzles", "week1.txt", "--check"]

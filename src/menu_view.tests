@@ -2,7 +2,7 @@ import io
 import system { FakeDisk }
 import ./book
 import ./player { Player, escape }
-import ./samples { book_titled, long_title }
+import ./samples { long_title, sheet_titled }
 import ./sheet
 
 with Fs, Disk, FileInfo, FileControl = FakeDisk.new()
@@ -47,7 +47,7 @@ test "a narrow menu shows that a puzzle's statements are cut" {
 }
 
 test "a narrow menu shows that a sheet's rows are cut, however long its titles are" {
-  var player = Player.new(sheet.parse(book_titled([each("A", long_title(1))])))
+  var player = Player.new(sheet.parse(sheet_titled([each("A", long_title(1))])))
   whole: Text = player.press("").lines().first_where(row => row.contains("⊢")) else panic("no row")
   for columns in 20..80 {
     player.session.resize((columns, 24))

@@ -45,7 +45,7 @@ pub fn without_lines(sheet: Str, first: Size, last: Size) -> Text {
 }
 
 // Returns a sheet that has the same puzzle under each of these titles.
-pub fn book_titled(titles: [Str]) -> Text {
+pub fn sheet_titled(titles: [Str]) -> Text {
   titles.map(title => "{title}\nA tip.\ngiven P ∧ Q\nP\nQ\nQ ∧ P").join("\n\n")
 }
 

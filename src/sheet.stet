@@ -8,13 +8,14 @@ import ./mistake { Mistake }
 import ./puzzle { Puzzle, parse_puzzle, stem_of }
 import ./sizes { max_file_bytes, max_puzzles }
 
-pub type Refusal =
+// What's wrong with a sheet's text.
+pub type ContentError =
   | no_puzzles
   | too_many_puzzles
   | mistakes(List<Mistake>)  // There's one for each faulty puzzle, in order.
 
 // Returns a line for each thing that's wrong.
-pub fn Refusal.report(self, file: Str) -> Text {
+pub fn ContentError.report(self, file: Str) -> Text {
   match self {
     :no_puzzles => "{file}: it has no puzzles"
     :too_many_puzzles => "{file}: it has more than {max_puzzles} puzzles"
@@ -37,8 +38,8 @@ pub fn parse(text: Str) -> List<Puzzle> {
   claim if succeeds { has_distinct_stems(result) }
 
   written = entries.split(text)
-  if written.is_empty() { fail Refusal.no_puzzles }
-  if written.size > max_puzzles { fail Refusal.too_many_puzzles }
+  if written.is_empty() { fail ContentError.no_puzzles }
+  if written.size > max_puzzles { fail ContentError.too_many_puzzles }
 
   var puzzles = List<Puzzle>(), mistakes = List<Mistake>()
   for at, rows in written {
@@ -57,24 +58,24 @@ pub fn parse(text: Str) -> List<Puzzle> {
     puzzles.push(puzzle)
   }
 
-  if not mistakes.is_empty() { fail Refusal.mistakes(mistakes) }
+  if not mistakes.is_empty() { fail ContentError.mistakes(mistakes) }
   puzzles
 }
 
 // `folder` is where this sheet's proofs are saved.
 pub data Sheet { puzzles: List<Puzzle>, folder: Path }
 
-// The report has a line for each thing that's wrong.
-pub data Refused { report: Text }
+// Why a tutor's file can't be played. The report has a line for each thing that's wrong.
+pub data LoadError { report: Text }
 
 // `typed_name` is the file as the command line spelled it.
 pub fn load(file: Path, typed_name: Str, all_proofs: Path) -> Sheet {
   name = printf.replace_control_chars(typed_name)
-  bytes = read_bytes(file) catch e { fail Refused { report: "{name}: {why_unread(e.reason)}" } }
-  text = bytes.utf8() else fail Refused { report: "{name}: it isn't UTF-8 text" }
+  bytes = read_bytes(file) catch e { fail LoadError { report: "{name}: {why_unread(e.reason)}" } }
+  text = bytes.utf8() else fail LoadError { report: "{name}: it isn't UTF-8 text" }
   folder = subfolder(all_proofs, file)
-    else fail Refused { report: "{name}: its name gives no subfolder for its proofs" }
-  puzzles = parse(text) catch refusal { fail Refused { report: refusal.report(name) } }
+    else fail LoadError { report: "{name}: its name gives no subfolder for its proofs" }
+  puzzles = parse(text) catch e { fail LoadError { report: e.report(name) } }
   Sheet { puzzles, folder }
 }
 

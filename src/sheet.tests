@@ -7,7 +7,7 @@ import ./entries { Row }
 import ./mistake { Flaw }
 import ./notation
 import ./samples {
-  book_titled, built_in_file, long_sheet, long_title, sheet_of, week1, with_line, without_lines,
+  built_in_file, long_sheet, long_title, sheet_of, sheet_titled, week1, with_line, without_lines,
 }
 import ./scope
 import ./solver { arranged, dealt }
@@ -45,7 +45,7 @@ test "a last line in a box is refused, even if its statement also stands outside
 }
 
 test "a mistake in a sheet names its line" {
-  text = "{book_titled(["First"])}\n\nSecond"
+  text = "{sheet_titled(["First"])}\n\nSecond"
   expect mistakes_in(text + each("", "\nA tip.")) == [(8, :no_proof)]
   expect mistakes_in("{text}\nA tip.\ngiven P ∧") is [(10, :unreadable(_))]
   expect mistakes_in("{text}\nA tip.\nP") is [(10, :no_rule(_))]
@@ -79,10 +79,10 @@ test "an explanation counts the lines of the file" {
 }
 
 test "a title has up to 30 plain characters, and begins with a letter or digit" {
-  expect mistakes_in(book_titled([long_title(1), "1", "Zz. 0-9's"])).is_empty()
+  expect mistakes_in(sheet_titled([long_title(1), "1", "Zz. 0-9's"])).is_empty()
   title =
     each("And/or", "Long".repeat(64), "{long_title(1)}x", "Café", "A_b", "It’s", ".a", "-a", "'a")
-  expect mistakes_in(book_titled([title])) == [(1, :unfit_title)]
+  expect mistakes_in(sheet_titled([title])) == [(1, :unfit_title)]
 }
 
 test "a control character is a mistake on any line but a comment" {
@@ -120,11 +120,11 @@ test "a sheet has 1 to 99 puzzles, whether or not they have mistakes" {
 
 test "a title that makes another puzzle's file name is refused" {
   title = each("Peirce's law", "peirces-law")
-  expect mistakes_in(book_titled(["Peirce's law", "Other", title])) == [(15, :repeated_title(1))]
+  expect mistakes_in(sheet_titled(["Peirce's law", "Other", title])) == [(15, :repeated_title(1))]
 }
 
 test "a faulty puzzle's title is taken too" {
-  expect mistakes_in("First\n\n{book_titled(["First"])}")
+  expect mistakes_in("First\n\n{sheet_titled(["First"])}")
     == [(1, :no_proof), (3, :repeated_title(1))]
 }
 
@@ -138,7 +138,7 @@ test "in any sheet that's accepted, a win is saved, and later ticks that puzzle 
   first: List<u8>,
   second: List<u8>,
 ) {
-  puzzles = parse(book_titled([title_from(first), title_from(second)])) catch _ { return }
+  puzzles = parse(sheet_titled([title_from(first), title_from(second)])) catch _ { return }
   var archive = Archive.open("done")
   archive.add(arranged(puzzles[0], puzzles[0].original).board)
   expect archive.problem is none
@@ -150,7 +150,7 @@ test "in any sheet that's accepted, a win is saved, and later ticks that puzzle 
 // The test above seldom draws two titles that are both allowed.
 test "a win ticks no puzzle whose title is nearly the same" {
   puzzles =
-    parse(book_titled(["A", "A 1", "A-", "A--1", "A 1 1", "A.", "A-1.txt", "A1", "1", "1 1"]))
+    parse(sheet_titled(["A", "A 1", "A-", "A--1", "A 1 1", "A.", "A-1.txt", "A1", "1", "1 1"]))
   winner = puzzles[each(0..puzzles.size)]
   var archive = Archive.open("done")
   archive.add(arranged(winner, winner.original).board)
@@ -235,7 +235,7 @@ fn loaded(name: Str, contents: [u8]) -> Sheet {
 }
 
 fn report_on(name: Str, contents: [u8]) -> Text {
-  _ = loaded(name, contents) catch Refused(refused) { return refused.report }
+  _ = loaded(name, contents) catch LoadError(e) { return e.report }
   ""
 }
 
@@ -259,7 +259,7 @@ test "a name that gives no subfolder is the only mistake that's reported" {
 }
 
 test "a mistake in the whole file gets one line" {
-  expect load("a.txt", "a.txt", "done") fails Refused { report }
+  expect load("a.txt", "a.txt", "done") fails LoadError { report }
     and report == "a.txt: it can't be read: no such file or folder"
   expect report_on("a.txt", "# Week 1\n") == "sheets/a.txt: it has no puzzles"
   expect report_on("a.txt", concat([week1, "#", [0xff]])) == "sheets/a.txt: it isn't UTF-8 text"
