@@ -1,7 +1,7 @@
 // A puzzle's statements, as the player has arranged them.
 import random
 import ./checker
-import ./deal { Order }
+import ./deal { Deck, Order }
 import ./moves { Move, cards }
 import ./puzzle { Puzzle }
 import ./scope { Line, is_well_nested }
@@ -17,9 +17,10 @@ pub fn Board.deal(puzzle: Puzzle, order: Order, edit rng: random.Rng) -> Board {
   claim result.puzzle == puzzle and not checker.is_valid(result.lines, puzzle.goal)
   claim every line in result.lines { line.depth() == 0 }
 
+  deck = Deck.new(puzzle.original)
   lines = match order {
-    :shuffled => deal.random_order(puzzle.original, puzzle.goal, edit rng)
-    :written => deal.closest_order(puzzle.original, puzzle.goal)
+    :shuffled => deck.random_order(puzzle.goal, edit rng)
+    :written => deck.closest_order(puzzle.goal)
   }
 
   Board { puzzle: copy puzzle, lines }

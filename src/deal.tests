@@ -2,7 +2,7 @@ import ./samples { lines_of }
 
 fn unsolved(rows: Str) -> List<Line>? {
   lines = lines_of(rows)
-  unsolved_order(lines, lines[lines.size - 1].formula)
+  Deck.new(lines).unsolved_order(lines[lines.size - 1].formula)
 }
 
 test "a step that needs another is put first, wherever it stood" {
@@ -17,7 +17,7 @@ test "an assumption that doesn't follow is enough" {
 test "a deal that runs out of shuffles still isn't won" {
   original = lines_of("given P ∧ Q; P; P ∨ R")  // Half of its shuffles win.
   var rng = random.new(each(0..8))
-  expect random_order(original, original[2].formula, edit rng, shuffles: each(0, 1, 100))
+  expect Deck.new(original).random_order(original[2].formula, edit rng, shuffles: each(0, 1, 100))
     == lines_of("given P ∧ Q; P ∨ R; P")
 }
 
@@ -25,7 +25,7 @@ test "every order that doesn't win gets dealt" {
   original = lines_of("given P ∧ Q; P; Q; Q ∧ P")
   var rng = random.new(0), orders = Set<Text>()
   for _ in 0..40 {
-    lines = random_order(original, original[3].formula, edit rng)
+    lines = Deck.new(original).random_order(original[3].formula, edit rng)
     orders.add(lines[1..].map(line => line.formula.text()).join("; "))
   }
 
@@ -34,7 +34,7 @@ test "every order that doesn't win gets dealt" {
 
 fn closest(rows: Str) -> List<Line> {
   lines = lines_of(rows)
-  closest_order(lines, lines[lines.size - 1].formula)
+  Deck.new(lines).closest_order(lines[lines.size - 1].formula)
 }
 
 test "a proof that needs a box is dealt as it's written" {
@@ -90,9 +90,9 @@ test "of all the orders that don't win, none has fewer pairs out of order than t
       .filter(((_, lines)) => not is_complete(lines, goal))
 
     // A sheet is refused if every order wins.
-    expect unwon.is_empty() == (unsolved_order(original, goal) is none)
+    expect unwon.is_empty() == (Deck.new(original).unsolved_order(goal) is none)
     fewest = unwon.map(((pairs, _)) => pairs).min() else continue
-    expect unwon.has((fewest, closest_order(original, goal)))
+    expect unwon.has((fewest, Deck.new(original).closest_order(goal)))
     distances.add(fewest)
   }
 

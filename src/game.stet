@@ -4,6 +4,7 @@ import ./board { Board }
 import ./deal { Order }
 import ./moves { Move }
 import ./puzzle { Puzzle }
+import ./scope
 
 pub type Command = move(Move) | pick_up_or_drop | undo
 
@@ -24,7 +25,7 @@ pub type Game {
 
 pub fn Game.new(puzzle: Puzzle, order: Order, edit rng: random.Rng) -> Game {
   board = Board.deal(puzzle, order, edit rng)
-  Game { board, cursor: board.lines.count(line => line.role is :premise) }
+  Game { board, cursor: scope.first_step(board.lines) }
 }
 
 // Work that a new deal has replaced still counts, since an undo would bring it back.

@@ -1,7 +1,7 @@
 // A puzzle, and how it's read from its rows in a sheet.
 import scan
 import ./checker
-import ./deal
+import ./deal { Deck }
 import ./entries { Row }
 import ./explain
 import ./formula { Formula }
@@ -22,7 +22,7 @@ pub type Puzzle {
 }
   // Its statements can be arranged to win, and can be dealt so that they don't.
   claim is_well_nested(@original) and checker.is_valid(@original, @goal)
-  claim deal.unsolved_order(@original, @goal) is not none
+  claim Deck.new(@original).unsolved_order(@goal) is not none
 
 fn mistake_at(row: Row, flaw: Flaw) -> Mistake { Mistake { line: row.number, flaw } }
 
@@ -49,7 +49,7 @@ pub fn parse_puzzle(rows: [Row], earlier: [List<Row>]) -> Puzzle {
   if last.depth() > 0 { fail mistake_at(rows[rows.size - 1], :boxed_goal) }
 
   goal = last.formula
-  if deal.unsolved_order(original, goal) is none { fail mistake_at(title, :won_in_any_order) }
+  if Deck.new(original).unsolved_order(goal) is none { fail mistake_at(title, :won_in_any_order) }
   Puzzle { title: title.text, stem, tip: tip.text, original, goal }
 }
 

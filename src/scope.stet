@@ -16,6 +16,9 @@ pub fn Line.depth(self) -> Int {
   if @role is :assumption { @level + 1 } else { @level }
 }
 
+// Returns the position just below the premises, which always come first.
+pub fn first_step(lines: [Line]) -> Size { lines.count(line => line.role is :premise) }
+
 // True if every box begins with an assumption.
 pub spec fn is_well_nested(lines: [Line]) -> Bool {
   every at in 0..lines.size {

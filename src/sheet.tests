@@ -2,7 +2,7 @@ import random
 import system { FakeDisk }
 import ./archive { Archive }
 import ./checker
-import ./deal
+import ./deal { Deck }
 import ./entries { Row }
 import ./mistake { Flaw }
 import ./notation
@@ -197,7 +197,7 @@ fn expect_as_written_and_winnable(puzzle: Puzzle, rows: [Row], seed: Int) {
   read = puzzle.original.map(line => "{"|".repeat(line.depth())}{keyword(line.role)}{line.formula}")
   expect read.map(row => bare(row)) == rows[2..].map(row => bare(row.text))
   expect not dealt(puzzle, seed).board.is_won()
-  expect not checker.is_complete(deal.closest_order(puzzle.original, puzzle.goal), puzzle.goal)
+  expect not checker.is_complete(Deck.new(puzzle.original).closest_order(puzzle.goal), puzzle.goal)
   expect arranged(puzzle, puzzle.original, seed).board.is_won()
 }
 
