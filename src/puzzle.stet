@@ -110,6 +110,11 @@ fn parse_proof(rows: [Row]) -> List<Line> {
 // Each of the lines was read from the row at the same position.
 fn check_steps(lines: [Line], rows: [Row]) {
   proved require is_well_nested(lines)
+  claim if succeeds {
+    every at in 0..lines.size {
+      if lines[at].role is :step { checker.follows(lines, at) }
+    }
+  }
 
   for at, line in lines {
     if line.role is :step and checker.find_reason(lines, at) is none {
