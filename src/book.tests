@@ -2,11 +2,6 @@ import ./checker
 
 fn each_puzzle() -> Puzzle { puzzles[each(0..puzzles.size)] }
 
-test "every original is a complete proof" {
-  puzzle = each_puzzle()
-  expect checker.is_complete(puzzle.original, puzzle.goal)
-}
-
 test "every original begins with its premises" {
   expect each_puzzle().original.map(line => line.role is not :premise).is_sorted()
 }

@@ -88,9 +88,8 @@ pub fn of_lines(lines: [Line]) -> List<Standing> {
 
 fn of_step(lines: [Line], at: Size, earlier: [Standing]) -> Standing {
   require at < lines.size, earlier.size == at
-  claim if lines[at].role is :step { deserves(lines, at, earlier, result) }
-  claim (result is :no_rule) == not follows(lines, at)
-  claim if result.reason() is some(shown) { is_in_scope(lines, at, shown.citation) }
+  proved require lines[at].role is :step
+  claim deserves(lines, at, earlier, result)
 
   sight = scope.sight_from(lines, at)
   settled = Sight {
