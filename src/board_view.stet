@@ -110,10 +110,16 @@ fn verdict(standing: Standing) -> Verdict {
   }
 }
 
-// Only the reason gives way. One that's cut ends with "…", and one with no room is left out.
+// A reason that's cut ends with "…". One with no room is left out, so that the mark isn't lost.
 fn Verdict.drawn_in(self, columns: Int) -> Run {
   var text = @mark.pad_start(columns_for_mark)
   text.add(gap_before_reason)
-  text.add(unicode.truncate(@reason, columns - text.char_count()))
+  room = columns - text.char_count()
+  if room > 0 {
+    text.add(unicode.truncate(@reason, room))
+  } else {
+    text = unicode.truncate(text, columns, ellipsis: "")
+  }
+
   Run { text, style: @style }
 }
