@@ -4,7 +4,7 @@ import system { FakeDisk, FakeEnv, FakeLog, FakeStdin, FakeStdout }
 import tasks
 import unix { FakeStderr, FakeTerminal }
 import ./book
-import ./samples { built_in_file, sheet_titled, week1, with_line, without_lines }
+import ./samples { built_in_file, readme_example, sheet_titled, week1, with_line }
 
 with Env = FakeEnv.new(),
   Fs, Disk, FileInfo, FileControl = FakeDisk.new(),
@@ -271,7 +271,7 @@ test "a mistake in the whole file is one line that begins with its name" {
   expect Stderr.bytes.lines() is [line] and line.starts_with("{name}: ")
 }
 
-const readme_sheet: Text = without_lines(without_lines(week1, 14, 14), 9, 9)
+const readme_sheet: Text = readme_example(after: "This is a whole sheet")
 
 test "the faulty sheet in README.md gets the message that's shown there, which names no key" {
   io.save("week1.txt", with_line(readme_sheet, 15, "false"))
@@ -280,6 +280,7 @@ test "the faulty sheet in README.md gets the message that's shown there, which n
   expect Stderr.bytes.utf8_lossy()
     == "week1.txt:15: ¬ elim 12, 14 would give this, "
       + "but line 14 is under the assumption RAIN, whose box ended at line 14.\n"
+  expect Stderr.bytes.utf8_lossy() == readme_example(after: "Without the bar before `false`")
 }
 
 test "a sheet passes --check, but doesn't start, if a file has its subfolder's name" {

@@ -11,6 +11,19 @@ pub fn lines_of(rows: Str) -> List<Line> { notation.parse(with_line_breaks(rows)
 pub fn sheet_of(rows: Str) -> Text { "A title\nA tip.\n{with_line_breaks(rows)}" }
 
 pub const built_in_file: [u8] = embed "book.txt"
+const readme_file: [u8] = embed "../README.md"
+
+// Returns the indented example in README.md that follows the paragraph with these words.
+pub fn readme_example(after: Str) -> Text {
+  (_, some(rest)) = readme_file.utf8_lossy().cut_text(after) else panic("README.md lacks {after}")
+  var example = ""
+  for row in rest.lines()[2..] {
+    if not row.is_empty() and not row.starts_with("    ") { break }
+    example.add("{row.trim_prefix("    ")}\n")
+  }
+
+  "{example.trim_end()}\n"
+}
 
 pub const week1: Text = [
   "# Week 1",

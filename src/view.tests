@@ -3,9 +3,26 @@
 import io
 import system { FakeDisk }
 import ./book
-import ./player { Player, escape }
+import ./player { Player, down, escape, right }
+import ./samples { readme_example }
 
 with Fs, Disk, FileInfo, FileControl = FakeDisk.new()
+
+test "the first puzzle in README.md runs as it's shown there" {
+  var player = Player.new(folder: "completed-proofs")
+  for (words, keys) in [
+    ("Press ↓ twice and then Enter", "{down}{down}\ro"),
+    ("press a to assume it", "a{down}{right}{down}"),
+    ("Press → to put R", "{right}"),
+  ] {
+    expect player.press(keys).lines() == readme_example(after: words).lines()
+  }
+
+  _ = player.press("q")
+  expect player.session.has_quit()
+  expect io.read_text("completed-proofs/a-first-box-1.txt")
+    == readme_example(after: "Your proof is in completed-proofs/a-first-box-1.txt")
+}
 
 test "Enter leads through the whole book, and back to the menu" {
   var player = Player.new()
