@@ -1,7 +1,7 @@
 import io
 import system { FakeDisk }
 import ./book
-import ./player { Player, escape }
+import ./player { Player, down, escape }
 import ./samples { long_title, sheet_titled }
 import ./sheet
 
@@ -10,7 +10,7 @@ with Fs, Disk, FileInfo, FileControl = FakeDisk.new()
 test "the menu lists what each puzzle proves" {
   var player = Player.new()
   expect player.press("").contains("3 A first box           P → Q, Q → R ⊢ P → R")
-  expect player.press("j\x1b[B\r").contains("Goal: P → R")
+  expect player.press("j{down}\r").contains("Goal: P → R")
 }
 
 test "the menu ticks just the puzzles that have a saved proof" {

@@ -137,7 +137,7 @@ test "a line that has left an outer box is told so in red, and wins once it's ba
     "→ intro 3–5 would give this, but box 3–5 is under the assumption P, whose box",
     "ended at line 5. If it's meant as an assumption, press a.",
   ]
-  expect Player.playing(game).press("k\x1b[C").contains("Proved!")
+  expect Player.playing(game).press("k{right}").contains("Proved!")
 }
 
 test "whichever step leaves its box, the whole of a misuse fits on an ordinary terminal" {

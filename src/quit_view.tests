@@ -1,7 +1,7 @@
 import io
 import system { FakeDisk }
 import ./game { Game }
-import ./player { Player, asks_about, escape }
+import ./player { Player, asks_about, down, escape, up }
 import ./solver
 
 with Fs, Disk, FileInfo, FileControl = FakeDisk.new()
@@ -38,10 +38,10 @@ test "any other key only takes the question away, on every screen" {
   player.session.resize((80, 10))  // The menu and the rules are then scrolled.
   player.open("Three deep")
   _ = player.press("a")
-  before = player.press(each("", escape, "?\x1b[B\x1b[B"))
+  before = player.press(each("", escape, "?{down}{down}"))
   (ctrl_y, ctrl_z, page_down, pasted_y) = ("\x19", "\x1a", "\x1b[6~", "\x1b[200~y\x1b[201~")
   keys = "aurohjklqsYn? \r\t".char_list().map(key => "{key}")
-  for key in keys + [escape, "\x1b[A", "\x1b[B", ctrl_y, ctrl_z, page_down, pasted_y] {
+  for key in keys + [escape, up, down, ctrl_y, ctrl_z, page_down, pasted_y] {
     expect asks_about(player.press("q"), "1 unfinished puzzle")
     expect player.press(key) == before and not player.session.has_quit()
   }

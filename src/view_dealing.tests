@@ -2,7 +2,7 @@
 import io
 import system { FakeDisk }
 import ./book
-import ./player { Player, asks_about, escape, unwrapped }
+import ./player { Player, asks_about, down, escape, right, unwrapped }
 import ./samples { week1 }
 import ./sheet
 
@@ -38,7 +38,7 @@ test "o deals the statements in order, so that boxes alone win" {
     "6 P → R ✗ no rule",
   ]
 
-  won = player.press("a\x1b[B\x1b[C\x1b[B\x1b[C")
+  won = player.press("a{down}{right}{down}{right}")
   expect won.contains("Proved! Saved as done/a-first-box-1.txt")
   expect io.read_text("done/a-first-box-1.txt").contains("→ intro 3–5")
   for screen in [dealt, won] {
